@@ -1,0 +1,31 @@
+// goats --listen HOST:PORT
+//
+// Serves Goats on Tethers to players who connect with any line-by-line client.
+
+import cli
+import net
+import tasks
+import server/listener
+import ./lobby { Shared }
+import ./talk
+
+// Serves Goats on Tethers, a territory game for two to four players.
+data Options is cli.Cli {
+  listen: net.Address,  // where players connect
+}
+
+// The exit code is 2 for a bad option, and 1 for any other failure.
+fn main() {
+  Options { listen: address } = cli.read<Options>("goats")
+  with Shared = lobby.new() {
+    has_listened = listener.serve(
+      address.host,
+      address.port,
+      talk.options,
+      port => Console.line("listening on {address.line_with_port(port)}"),
+      connection => talk.handle_connection(edit connection),
+      talk.send_goodbye,
+    )
+    if not has_listened { tasks.quit(1) }
+  }
+}

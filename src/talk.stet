@@ -1,0 +1,74 @@
+// Handles one connection. Only its own task writes to a socket, so a slow player delays nobody.
+import net
+import shared_state
+import tasks
+import server/listener
+import ./lobby { Name, Shared }
+
+const max_line_size = 256
+
+pub const options: listener.Options = listener.Options {
+  files_per_connection: 0,
+  memory_per_connection: 2 * lobby.max_outbox_size,  // One is being sent while the next fills.
+  shutdown_timeout: 4s,
+  limits: tasks.Limits { cpu: :per_slice(10s), memory: 4 << 20 },
+}
+
+// However the connection ends, even in a panic, this is dropped and the name is released.
+unique type Presence { name: Text } cleanup depart(name)
+
+fn depart(name: Str) {
+  shared_state.change(Shared, (state, _) => state.depart(name))
+}
+
+pub fn handle_connection(edit connection: listener.Connection) {
+  presence = greet(edit connection)
+  name = presence.name
+  connection.idle_timeout = 1h  // A player may wait a long time for rivals.
+  connection.send("Hello, {name}.\n")
+
+  loop {
+    outbox = shared_state.change(Shared, (state, _) => state.take_outbox(name))
+    connection.send(outbox.text)
+    if outbox.is_last { return }
+
+    connection.mark_idle()
+    line = connection.read_line_or(
+      max_line_size,
+      lobby.output_for(name),
+      () => shared_state.read(Shared, state => state.has_output(name)),
+    ) else continue
+
+    if line.trim() == "quit" { return connection.send("Goodbye.\n") }
+    shared_state.change(Shared, (state, tx) => state.tell(edit tx, name, "No: try quit."))
+  }
+}
+
+// Asks for a name until the player gives one that's free.
+fn greet(edit connection: listener.Connection) -> Presence {
+  connection.send("Welcome to Goats on Tethers. What's your name?\n")
+  loop {
+    connection.mark_idle()
+    line = connection.read_line(max_line_size)
+    name = Name.of(line.trim().lower_ascii().utf8_lossy()) else {
+      connection.send("No: a name is 1 to 12 letters or digits. What's your name?\n")
+      continue
+    }
+
+    if shared_state.change(Shared, (state, _) => state.arrive(name)) { return Presence { name } }
+    connection.send("No: that name is taken. What's your name?\n")
+  }
+}
+
+// The listener calls this whenever a connection ends, unless handle_connection returned normally.
+pub fn send_goodbye(socket: net.Conn, reason: listener.EndReason) {
+  farewell = match reason {
+    :full => "The server is full. Try again later.\n"
+    :draining => "The server is shutting down. Goodbye.\n"
+    :idle => "You've been silent for too long. Goodbye.\n"
+    :too_long => "That line is too long. Goodbye.\n"
+    :stopped(_) | :closed | :aborted => return
+  }
+
+  _ = Net.write(socket, farewell)
+}
