@@ -1,0 +1,126 @@
+// What grows on each square, what a goat would choose to eat, and how it grows back.
+import ./grid { Square, square_count }
+import ./herd { Seat }
+import ./rope { Reach }
+
+pub const tallest = 3
+pub const regrowth_turns = 12  // How long each stage of growing back takes.
+
+pub type Height = Int where 1 <= it <= tallest
+
+pub type Cover =
+  | grass(Height)
+  | stubble(Seat)  // trimmed by this service's goat, and counts toward finishing its patch
+  | paid_stubble
+  | flowers
+  | stalks  // an eaten flower bed
+  | shed
+  | fence
+
+pub type Covers = [Cover; square_count]
+pub type Mouthful = grass(Height) | flowers
+
+pub type Lawn {
+  pub readonly covers: Covers,
+  ages: [Int; square_count] = [0; square_count],  // in turns, since each square's last stage began
+}
+
+pub fn Lawn.new(covers: Covers) -> Lawn { Lawn { covers } }
+
+pub fn Cover.is_lawn(self) -> Bool { self is :grass(_) | :stubble(_) | :paid_stubble }
+
+// How much a goat wants a square. At 0 there's nothing to eat.
+pub fn Cover.appeal(self) -> Int {
+  match self {
+    :flowers => tallest + 1
+    :grass(height) => height
+    :stubble(_) | :paid_stubble | :stalks | :shed | :fence => 0
+  }
+}
+
+// Returns the most appealing square in reach. A tie goes to the one that takes the least rope, and
+// then to the first in reading order.
+pub fn Lawn.best_square(self, reach: Reach) -> Square? {
+  claim if result is some(best) {
+    reach[best] is not none and @covers[best] is :flowers | :grass(_)
+  }
+
+  // A goat always prefers a flower bed.
+  claim every square: Square {
+    if reach[square] is not none and @covers[square] is :flowers {
+      result is some(best) and @covers[best] is :flowers
+    }
+  }
+
+  // It never goes hungry beside grass, or passes over grass for something shorter.
+  claim every square: Square {
+    if reach[square] is not none and @covers[square] is :grass(height) {
+      result is some(best)
+        and (@covers[best] is :flowers or (@covers[best] is :grass(chosen) and chosen >= height))
+    }
+  }
+
+  var best: Square? = none, best_appeal = 0, best_distance = 0
+  for square in 0..square_count {
+    invariant if best is some(b) {
+      reach[b] is not none and best_appeal == @covers[b].appeal() and best_appeal > 0
+    } else {
+      best_appeal == 0
+    }
+
+    invariant every seen in 0..square {
+      if reach[seen] is not none { @covers[seen].appeal() <= best_appeal }
+    }
+
+    distance = reach[square] else continue
+    appeal = @covers[square].appeal()
+    if appeal == 0 { continue }
+    if appeal > best_appeal or (appeal == best_appeal and distance < best_distance) {
+      best = square
+      best_appeal = appeal
+      best_distance = distance
+    }
+  }
+
+  best
+}
+
+// One mouthful takes all that grows on a square.
+pub fn Lawn.eat(edit self, square: Square, seat: Seat) -> Mouthful {
+  proved require @covers[square] is :flowers | :grass(_)
+
+  @ages[square] = 0
+  if @covers[square] is :grass(height) {
+    @covers[square] = :stubble(seat)
+    :grass(height)
+  } else {
+    @covers[square] = :stalks
+    :flowers
+  }
+}
+
+pub fn Lawn.put_fence(edit self, square: Square) { @covers[square] = :fence }
+
+// Lets one turn's time pass.
+pub fn Lawn.regrow(edit self) {
+  // Growing never counts as anyone's work.
+  claim every square: Square {
+    if @covers[square] is :stubble(_) { @covers[square] == (old @covers)[square] }
+  }
+
+  for square in 0..square_count {
+    @ages[square] += 1
+    if @ages[square] < regrowth_turns { continue }
+    @ages[square] = 0
+    @covers[square] = next_stage(@covers[square])
+  }
+}
+
+fn next_stage(cover: Cover) -> Cover {
+  match cover {
+    :stubble(_) | :paid_stubble => :grass(1)
+    :grass(height) => :grass(min(height + 1, tallest))
+    :stalks => :flowers
+    :flowers | :shed | :fence => cover
+  }
+}
