@@ -2,9 +2,13 @@
 
 pub const side = 12
 pub const square_count = side * side
+pub const patch_side = 3
+pub const patches_across = side / patch_side
+pub const patch_count = patches_across * patches_across
 
 pub type Coordinate = Int where 0 <= it < side
 pub type Square = Int where 0 <= it < square_count
+pub type Patch = Int where 0 <= it < patch_count
 
 pub fn column(square: Square) -> Coordinate { square % side }
 
@@ -20,6 +24,16 @@ pub fn shifted(square: Square, dx: Int, dy: Int) -> Square? {
 // How many of a chess king's moves apart two squares are, whatever stands between them.
 pub fn squares_apart(a: Square, b: Square) -> Int {
   max((column(a) - column(b)).abs(), (row(a) - row(b)).abs())
+}
+
+pub fn patch_of(square: Square) -> Patch {
+  row(square) / patch_side * patches_across + column(square) / patch_side
+}
+
+pub fn middle_of(patch: Patch) -> Square {
+  claim patch_of(result) == patch
+
+  at(patch % patches_across * patch_side + 1, patch / patches_across * patch_side + 1)
 }
 
 pub fn column_name(x: Coordinate) -> Char { Char(u8('a' + x)) }

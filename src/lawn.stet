@@ -1,6 +1,7 @@
-// What grows on each square, what a goat would choose to eat, and how it grows back.
-import ./grid { Square, square_count }
-import ./herd { Seat }
+// What grows on each square, what a goat would choose to eat, when a patch is finished, and how it
+// all grows back.
+import ./grid { Patch, Square, patch_of, square_count }
+import ./herd { Seat, max_seats }
 import ./rope { Reach }
 
 pub const tallest = 3
@@ -19,6 +20,9 @@ pub type Cover =
 
 pub type Covers = [Cover; square_count]
 pub type Mouthful = grass(Height) | flowers
+
+// What went into a finished patch: the squares that each service trimmed, and the beds in bloom.
+pub data Work { trimmed: [Int; max_seats] = [0; max_seats], blooms: Int = 0 }
 
 pub type Lawn {
   pub readonly covers: Covers,
@@ -100,6 +104,51 @@ pub fn Lawn.eat(edit self, square: Square, seat: Seat) -> Mouthful {
 }
 
 pub fn Lawn.put_fence(edit self, square: Square) { @covers[square] = :fence }
+
+// A patch is finished when it has some lawn, and all of that is stubble that hasn't been paid for.
+pub spec fn is_finished(covers: Covers, patch: Patch) -> Bool {
+  (any square: Square { patch_of(square) == patch and covers[square] is :stubble(_) })
+    and every square: Square {
+      if patch_of(square) == patch { covers[square] is not :grass(_) | :paid_stubble }
+    }
+}
+
+// If the patch is finished, marks it as paid for and returns the work that went into it.
+pub fn Lawn.sign_off(edit self, patch: Patch) -> Work? {
+  claim (result is not none) == is_finished(old @covers, patch)
+  claim if result is none { @covers == old @covers }
+
+  // The same work can't be signed off twice, and nothing else changes.
+  claim if result is not none {
+    every square: Square {
+      @covers[square]
+        == if patch_of(square) == patch and (old @covers)[square] is :stubble(_) {
+          :paid_stubble
+        } else {
+          (old @covers)[square]
+        }
+    }
+  }
+
+  var work = Work {}, signed_off = @covers, has_lawn = false
+  for square in 0..square_count {
+    if patch_of(square) != patch { continue }
+    match @covers[square] {
+      :grass(_) | :paid_stubble => return none
+      :stubble(seat) => {
+        work.trimmed[seat] += 1
+        signed_off[square] = :paid_stubble
+        has_lawn = true
+      }
+      :flowers => work.blooms += 1
+      :stalks | :shed | :fence => {}
+    }
+  }
+
+  if not has_lawn { return none }
+  @covers = signed_off
+  work
+}
 
 // Lets one turn's time pass.
 pub fn Lawn.regrow(edit self) {

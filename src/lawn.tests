@@ -44,3 +44,24 @@ test "grass grows back a stage every twelve turns after it's eaten, and so do fl
     lawn.regrow()
   }
 }
+
+test "a patch is signed off once, when the last of its lawn is trimmed" {
+  var lawn = lawn_with([(at(3, 0), :flowers), (at(4, 0), :stalks), (at(5, 0), :shed)])
+  for square in [at(3, 1), at(4, 1), at(5, 1), at(3, 2)] { _ = lawn.eat(square, 2) }
+  _ = lawn.eat(at(4, 2), 0)
+  expect lawn.sign_off(1) is none
+  _ = lawn.eat(at(5, 2), 0)
+  expect lawn.sign_off(1) == Work { trimmed: [2, 0, 4, 0], blooms: 1 }
+  expect lawn.sign_off(1) is none
+}
+
+test "trimming one square of a patch that was paid for doesn't finish it again" {
+  var lawn = lawn_with([(0, :grass(1))], elsewhere: :paid_stubble)
+  _ = lawn.eat(0, 0)
+  expect lawn.sign_off(0) is none
+}
+
+test "a patch with no lawn is never finished" {
+  var lawn = lawn_with([(0, :flowers)], elsewhere: :fence)
+  expect lawn.sign_off(0) is none
+}
