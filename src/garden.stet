@@ -124,6 +124,8 @@ spec fn is_credited(before: Account, after: Account, mouthful: Mouthful) -> Bool
 
 // Feeds each goat once. They go in the order of their owners' seats, starting from `first`.
 pub fn Garden.graze(edit self, first: Seat) -> List<Meal> {
+  claim every goat: Goat { @yard.rig(goat) == (old @yard).rig(goat) }
+
   var meals = List<Meal>()
   for goat in @yard.goats().sorted_by(goat => (goat.owner - first).floor_mod(max_seats)) {
     if @feed(goat) is some(meal) { meals.push(meal) }

@@ -39,6 +39,11 @@ pub fn Yard.tether(self, goat: Goat) -> Tether { @find(goat) else panic("no such
 
 pub fn Yard.goats(self) -> List<Goat> { Goat.all.filter(goat => @find(goat) is not none) }
 
+// The part of a tether that only the goat's owner may change.
+pub spec fn Yard.rig(self, goat: Goat) -> (Square, Length)? {
+  if @tethers[Int(goat)] is some(tether) { (tether.stake, tether.rope) } else { none }
+}
+
 pub spec fn Yard.reaches(self, goat: Goat, square: Square) -> Bool {
   @tethers[Int(goat)] is some(tether) and fits(@blocked, tether.stake, square, tether.rope)
 }

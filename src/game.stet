@@ -1,0 +1,124 @@
+// The turns of one game, from the first to the last.
+import ./garden { Garden, Meal, Payout }
+import ./grid { Square }
+import ./herd { Goat, Seat }
+import ./layout { SeatCount }
+import ./rope { Length }
+
+const turns_per_game = 48  // Two, three and four all divide it.
+pub const panels_each = 3
+
+// Which way a panel's second square lies from its first.
+pub table Direction | dx: Int | dy: Int {
+  across            | 1       | 0
+  down              | 0       | 1
+}
+
+pub type Move = stake(Goat, Square) | rope(Goat, Length) | fence(Square, Direction) | pass
+pub type Refusal = game_over | not_your_turn | not_your_goat(Goat) | no_panels | over_the_edge
+
+pub data Service { name: Text, panels: Size = panels_each, has_left: Bool = false }
+
+// What followed a move.
+pub data Outcome { meals: List<Meal>, payouts: List<Payout> }
+
+pub type Game {
+  pub readonly garden: Garden,
+  pub readonly services: List<Service>,
+  pub readonly turn: Seat = 0,
+  pub readonly round: Int = 1,
+}
+
+pub fn Game.new(seed: u64, names: [Text]) -> Game {
+  Game {
+    garden: layout.new_garden(seed, SeatCount.of(names.size) else panic("2 to 4 can play")),
+    services: names.map(name => Service { name }),
+  }
+}
+
+pub fn Game.last_round(self) -> Int { turns_per_game / @services.size }
+
+pub fn Game.is_over(self) -> Bool {
+  @round > @last_round() or @services.count(service => not service.has_left) < 2
+}
+
+// Makes a move. Then the goats eat, finished patches are paid for, and the lawn grows.
+pub fn Game.play(edit self, seat: Seat, move: Move) -> Outcome {
+  claim if succeeds { seat == old @turn and not (old self).is_over() }
+  claim if fails { self == old self }
+
+  // Nobody touches a rival's stake or rope.
+  claim every goat: Goat {
+    if goat.owner != seat { @garden.yard.rig(goat) == (old @garden.yard).rig(goat) }
+  }
+
+  if @is_over() { fail Refusal.game_over }
+  if seat != @turn { fail Refusal.not_your_turn }
+  @garden = @preview(seat, move)
+  if move is :fence(_, _) { @services[seat].panels -= 1 }
+
+  meals = @garden.graze(seat)
+  payouts = @garden.pay_for_patches()
+  @garden.regrow()
+  @advance()
+  Outcome { meals, payouts }
+}
+
+// Returns the garden as a move would leave it before the goats eat, whoever's turn it is.
+pub fn Game.preview(self, seat: Seat, move: Move) -> Garden {
+  claim if succeeds {
+    every goat: Goat {
+      if goat.owner != seat { result.yard.rig(goat) == @garden.yard.rig(goat) }
+    }
+  }
+
+  var garden = @garden
+  match move {
+    :stake(goat, _) | :rope(goat, _) if goat.owner != seat => fail Refusal.not_your_goat(goat)
+    :stake(goat, square) => garden.move_stake(goat, square)
+    :rope(goat, length) => garden.set_rope(goat, length)
+    :fence(square, direction) => {
+      if @services[seat].panels == 0 { fail Refusal.no_panels }
+      end = grid.shifted(square, direction.dx, direction.dy) else fail Refusal.over_the_edge
+      garden.put_fence(square, end)
+    }
+    :pass => {}
+  }
+
+  garden
+}
+
+// The service takes its goats home and can't win. Its fences stay.
+pub fn Game.withdraw(edit self, seat: Seat) {
+  require not @is_over()
+
+  @services[seat].has_left = true
+  for goat in herd.owned_by(seat) { @garden.send_home(goat) }
+  if seat == @turn { @advance() }
+}
+
+// Gives the turn to the next service that's still playing.
+fn Game.advance(edit self) {
+  loop {
+    @turn = (@turn + 1) % @services.size
+    if @turn == 0 { @round += 1 }
+    if not @services[@turn].has_left { return }
+  }
+}
+
+// The seats of the services that haven't left.
+pub fn Game.seats(self) -> List<Seat> {
+  var seats = List<Seat>()
+  for seat, service in @services {
+    if not service.has_left { seats.push(seat) }
+  }
+
+  seats
+}
+
+// Of the services that haven't left, those with the most coins.
+pub fn Game.leaders(self) -> List<Seat> {
+  seats = @seats()
+  most = seats.map(seat => @garden.accounts[seat].total()).max()
+  seats.filter(seat => @garden.accounts[seat].total() == most)
+}
