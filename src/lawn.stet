@@ -33,6 +33,8 @@ pub fn Lawn.new(covers: Covers) -> Lawn { Lawn { covers } }
 
 pub fn Cover.is_lawn(self) -> Bool { self is :grass(_) | :stubble(_) | :paid_stubble }
 
+pub fn Cover.is_bed(self) -> Bool { self is :flowers | :stalks }
+
 // How much a goat wants a square. At 0 there's nothing to eat.
 pub fn Cover.appeal(self) -> Int {
   match self {
