@@ -1,0 +1,41 @@
+expect parse("new 4") == :new_game(4)
+expect parse("join 17") == :join(17)
+expect parse("  STAKE  Alfie\tB2 ") == :in_game(:play(:stake(:alfie, 13)))
+expect parse("rope h 2.5") == :in_game(:play(:rope(:hazel, 5)))
+expect parse("try fence l12 down") == :in_game(:preview(:fence(143, :down)))
+expect parse("reach c") == :in_game(:reach(:clover))
+
+test "a line that's nearly a command is refused" {
+  line = each(
+    "new",
+    "new 1",
+    "new 5",
+    "join",
+    "join x",
+    "join 99999999999999999999",
+    "try",
+    "try try pass",
+    "try board",
+    "pass it",
+    "stake a",
+    "stake z a1",
+    "stake a m1",
+    "stake a a1 a2",
+    "rope a 7",
+    "rope a 0",
+    "fence a1",
+    "fence a1 up",
+    "reach",
+    "reach a b",
+    "mow",
+  )
+  expect parse(line) fails Unreadable { .. }
+}
+
+test "no argument causes a panic, or comes back in a hint" (first: Text, second: Text) {
+  for verb in ["", "new", "join", "reach", "stake", "rope", "rope a", "fence", "try stake a"] {
+    for line in ["{verb} {first}", "{verb} {first} {second}\u{1b}"] {
+      _ = parse(line) catch e { expect e.hint.bytes.all(byte => byte is ' '..='~') }
+    }
+  }
+}
