@@ -25,7 +25,7 @@ pub const help = """
   new 2                  opens a game for 2, 3 or 4, which starts once it's full
   join 7                 takes a seat in game 7
   On your turn, one of:
-    stake alfie d4       moves a goat's stake (its initial will do, as in: stake a d4)
+    stake alfie d4       moves a goat's stake (or for short: stake a d4)
     rope alfie 2.5       sets its rope, from 1 to 6 in halves
     fence c3 across      puts a panel on c3 and d3 (or down, for c3 and c4)
     pass

@@ -1,7 +1,14 @@
-// The state that all connections share: who is here, and what each has yet to be sent. A change
-// runs on a draft, so if it fails or panics, the state stays as it was.
+// The state that all connections share: who is here, their games, and what each has yet to be sent.
+// A change runs on a draft, so if it fails or panics, the state stays as it was.
+part seating, playing
+
 import shared_state { SharedState, Table, Tx, Visitor }
 import tasks
+import ./command { Action }
+import ./game { Game }
+import ./herd { Seat }
+import ./layout { SeatCount }
+import ./report
 
 // A player who falls further behind than this is disconnected. It holds more than a whole game.
 pub const max_outbox_size = 256 << 10
@@ -16,11 +23,26 @@ pub type Name = Text where 1 <= it.size <= 12 and it.bytes.all(b => b is 'a'..='
 // What a player has yet to be sent. If `is_last` is set, their connection ends after that.
 pub data Outbox { text: Text = "", is_last: Bool = false }
 
-data Player { outbox: Outbox = Outbox {} }
+// Why a command was refused, in words for the player.
+pub data Refused { reason: Text }
 
-pub type Lobby { players: Table<Text, Player> = Table() }
+type Place = hall | waiting(id: Int) | playing(id: Int, seat: Seat)
 
-fn Lobby.visit_tables(edit self, edit visitor: Visitor) { @players.visit(edit visitor) }
+data Player { outbox: Outbox = Outbox {}, place: Place = :hall }
+
+// Every game here has a player in it, so the limit on connections bounds all three tables.
+pub type Lobby {
+  players: Table<Text, Player> = Table(),
+  open_games: Table<Int, OpenGame> = Table(),
+  matches: Table<Int, Match> = Table(),
+  last_id: Int = 0,
+}
+
+fn Lobby.visit_tables(edit self, edit visitor: Visitor) {
+  @players.visit(edit visitor)
+  @open_games.visit(edit visitor)
+  @matches.visit(edit visitor)
+}
 
 pub fn new() -> SharedState<Lobby> { shared_state.new(Lobby {}, Lobby.visit_tables) }
 
@@ -34,7 +56,12 @@ pub fn Lobby.arrive(edit self, name: Name) -> Bool {
   true
 }
 
-pub fn Lobby.depart(edit self, name: Str) { @players.remove(name) }
+// It's safe to repeat this, as an interrupted cleanup does.
+pub fn Lobby.depart(edit self, edit tx: Tx, name: Str) {
+  player = @players.get(name) else return
+  @vacate(edit tx, name, player.place)
+  @players.remove(name)
+}
 
 // Queues one or more lines for a player. `text` has no newline at its end.
 pub fn Lobby.tell(edit self, edit tx: Tx, name: Str, text: Str) {
@@ -43,6 +70,12 @@ pub fn Lobby.tell(edit self, edit tx: Tx, name: Str, text: Str) {
   outbox.is_last = outbox.text.size + text.size >= max_outbox_size
   outbox.text.add(if outbox.is_last { "You fell too far behind. Goodbye.\n" } else { "{text}\n" })
   tx.wake_all(output_for(name))
+}
+
+// Ends a player's connection, once they've been sent what's waiting.
+pub fn Lobby.dismiss(edit self, edit tx: Tx, name: Str) {
+  @tell(edit tx, name, "Goodbye.")
+  @players.at_to_edit(name).outbox.is_last = true
 }
 
 pub fn Lobby.has_output(self, name: Str) -> Bool { not @players.at(name).outbox.text.is_empty() }

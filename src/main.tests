@@ -66,3 +66,78 @@ test "a shutdown tells idle players, and doesn't wait for them" with scenarios {
     expect receive("ann") == "The server is shutting down. Goodbye.\n"
   })
 }
+
+// The first of them opens game 1, and the rest join it. Returns with nothing left to read.
+fn start_game(names: [Str]) {
+  for seat, name in names {
+    arrive(name)
+    _ = send(name, if seat == 0 { "new {names.size}\n" } else { "join 1\n" })
+  }
+
+  for name in names { _ = receive(name) }
+}
+
+test "help and the rules fit 80 columns, and a bad line only gets a hint" with scenarios {
+  with_server(() => {
+    arrive("ann")
+    expect send("ann", "help\nrules\n").lines().all(line => line.size <= 80)
+    expect send("ann", "\nmow\n") == "No: that isn't a command. Type help for a list.\n"
+    expect send("ann", "pass\n") == "No: you aren't in a game that has begun.\n"
+  })
+}
+
+test "a game is listed until it's full, and then it begins" with scenarios {
+  with_server(() => {
+    for name in ["ann", "bob", "cy"] { arrive(name) }
+    expect send("ann", "new 3\n") == "Game 1 has ann, and needs 2 more. Others can type: join 1\n"
+    expect send("ann", "new 2\njoin 1\n")
+      == "No: you're in a game already. Type leave first.\n".repeat(2)
+    _ = send("bob", "join 1\n")
+    expect send("cy", "games\n") == "Game 1 has ann, bob, and needs 1 more.\n"
+
+    opening = send("cy", "join 1\n")
+    expect opening.starts_with("Game 1 begins. You're service 3, with Edna and Fig.")
+    expect opening.ends_with("Round 1 of 16. Waiting for ann.\n")
+    expect receive("ann").ends_with("Your turn: stake, rope, fence or pass.\n")
+    expect send("cy", "games\n").starts_with("No game is waiting")
+  })
+}
+
+test "a game that everyone has left is gone" with scenarios {
+  with_server(() => {
+    for name in ["ann", "bob"] { arrive(name) }
+    _ = send("ann", "new 3\n")
+    _ = send("bob", "join 1\n")
+    close("ann")
+    wait(1s)
+    expect send("bob", "games\n") == "Game 1 has bob, and needs 2 more.\n"
+    expect send("bob", "leave\nleave\n") == "You've left the game.\nNo: you aren't in a game.\n"
+    expect send("bob", "join 1\n") == "No: game 1 isn't waiting for players.\n"
+  })
+}
+
+test "of players who take the last seat at once, one gets it" with scenarios {
+  with_server(() => {
+    for name in ["ann", "p0", "p1", "p2"] { arrive(name) }
+    _ = send("ann", "new 2\n")
+    replies = simulate(only: [], () => tasks.map_index(3, i => send("p{i}", "join 1\n")))
+    expect replies.count(reply => reply.starts_with("Game 1 begins.")) == 1
+    expect replies.count(reply => reply == "No: game 1 isn't waiting for players.\n") == 2
+  })
+}
+
+test "a game goes on without a player who drops out, and a namesake gets no seat" with scenarios {
+  with_server(() => {
+    start_game(["ann", "bob", "cy"])
+    close("ann")
+    news = receive("bob")
+    expect news.starts_with("ann has left") and news.contains("Your turn")
+
+    arrive("ann")
+    expect send("ann", "board\n") == "No: you aren't in a game that has begun.\n"
+    _ = send("cy", "quit\n")
+    expect receive("bob").ends_with("bob wins!\nTo play again, type games or new 2.\n")
+    expect receive("ann") == ""
+    expect send("bob", "new 2\n").starts_with("Game 2 has bob")
+  })
+}

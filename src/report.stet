@@ -155,7 +155,7 @@ fn explain_game(reason: game.Refusal) -> Text {
 fn explain_yard(reason: yard.Refusal) -> Text {
   match reason {
     :no_change => "that's how it is already. To do nothing, pass."
-    :too_far => "a stake moves at most {yard.max_carry} squares across and {yard.max_carry} down."
+    :too_far => "a stake moves at most {yard.max_carry} columns and {yard.max_carry} rows."
     :built_on(square) => "{grid.name(square)} is built on."
     :has_stake(square) => "there's a stake at {grid.name(square)}."
     :has_goat(square) => "there's a goat at {grid.name(square)}."

@@ -1,9 +1,11 @@
 // Handles one connection. Only its own task writes to a socket, so a slow player delays nobody.
 import net
-import shared_state
+import shared_state { Tx }
 import tasks
 import server/listener
-import ./lobby { Name, Shared }
+import ./command { Command }
+import ./lobby { Lobby, Name, Shared }
+import ./rulebook
 
 const max_line_size = 256
 
@@ -18,14 +20,14 @@ pub const options: listener.Options = listener.Options {
 unique type Presence { name: Text } cleanup depart(name)
 
 fn depart(name: Str) {
-  shared_state.change(Shared, (state, _) => state.depart(name))
+  shared_state.change(Shared, (state, tx) => state.depart(edit tx, name))
 }
 
 pub fn handle_connection(edit connection: listener.Connection) {
   presence = greet(edit connection)
   name = presence.name
   connection.idle_timeout = 1h  // A player may wait a long time for rivals.
-  connection.send("Hello, {name}.\n")
+  connection.send("Hello, {name}. Type games to find a game, new 2 to open one, rules or help.\n")
 
   loop {
     outbox = shared_state.change(Shared, (state, _) => state.take_outbox(name))
@@ -39,8 +41,32 @@ pub fn handle_connection(edit connection: listener.Connection) {
       () => shared_state.read(Shared, state => state.has_output(name)),
     ) else continue
 
-    if line.trim() == "quit" { return connection.send("Goodbye.\n") }
-    shared_state.change(Shared, (state, tx) => state.tell(edit tx, name, "No: try quit."))
+    if not line.trim().is_empty() { handle_line(name, line.utf8_lossy()) }
+  }
+}
+
+// Every reply goes through the outbox, which keeps it in order with news of the game.
+fn handle_line(name: Str, line: Str) {
+  request = command.parse(line) catch e { return refuse(name, e.hint) }
+  shared_state.change(Shared, (state, tx) => obey(edit state, edit tx, name, request)) catch e {
+    refuse(name, e.reason)
+  }
+}
+
+fn refuse(name: Str, reason: Str) {
+  shared_state.change(Shared, (state, tx) => state.tell(edit tx, name, "No: {reason}"))
+}
+
+fn obey(edit state: Lobby, edit tx: Tx, name: Str, request: Command) {
+  match request {
+    :help => state.tell(edit tx, name, command.help)
+    :rules => state.tell(edit tx, name, rulebook.text)
+    :games => state.tell(edit tx, name, state.list_games())
+    :new_game(seat_count) => state.open_game(edit tx, name, seat_count)
+    :join(id) => state.join(edit tx, name, id)
+    :leave => state.leave(edit tx, name)
+    :quit => state.dismiss(edit tx, name)
+    :in_game(action) => state.act(edit tx, name, action)
   }
 }
 

@@ -1,0 +1,32 @@
+// The rules, as a player reads them.
+import ./game { panels_each }
+import ./lawn { regrowth_turns }
+import ./map
+import ./pay { flower_fine, per_bloom, per_square }
+import ./yard { max_carry }
+
+pub const text: Text = """
+  You run a lawn service with two goats. Whoever has the most coins wins.
+
+  On your turn, do one thing:
+    Move a stake, with its goat, to lawn up to {max_carry} columns and {max_carry} rows away.
+    Change a rope's length. A goat that it no longer reaches returns to its stake.
+    Put down one of your {panels_each} fence panels, which covers two squares of lawn for
+    good. It can't leave any goat beyond its rope's reach.
+
+  A rope bends around sheds and fences, and can't cut their corners. A straight
+  step takes 1 of its length, and a diagonal step takes 1.5.
+
+  After every turn, every goat eats one square in its reach, the mover's first.
+    Flowers, if it can reach any. Its owner is fined {flower_fine}.
+    Or else the tallest grass, nearest its stake. That pays its height, 1 to 3.
+
+  The garden has 16 patches, each 3 by 3. When all of a patch's lawn is unpaid
+  stubble, it pays {per_square} for each of those squares and {per_bloom} for each bed in bloom.
+  That goes to whoever trimmed the most of it, and a tie shares it.
+
+  Stubble turns to grass after {regrowth_turns} turns, so finish a patch before then. Grass
+  grows by 1 every {regrowth_turns} turns, and eaten flowers are back after {regrowth_turns}.
+
+  {map.key}
+  """
