@@ -5,7 +5,7 @@ part seating, playing
 import shared_state { SharedState, Table, Tx, Visitor }
 import tasks
 import ./command { Action }
-import ./game { Game }
+import ./game { Game, Move }
 import ./herd { Seat }
 import ./layout { SeatCount }
 import ./report

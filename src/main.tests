@@ -141,3 +141,62 @@ test "a game goes on without a player who drops out, and a namesake gets no seat
     expect send("bob", "new 2\n").starts_with("Game 2 has bob")
   })
 }
+
+test "a move is shown to everyone, and a refused one only to its player" with scenarios {
+  with_server(() => {
+    start_game(["ann", "bob"])
+    expect send("bob", "pass\n") == "No: it isn't your turn.\n"
+    expect send("ann", "rope clover 2\n") == "No: Clover isn't your goat.\n"
+    expect send("ann", "stake alfie e5\n") == "No: there's a stake at e5.\n"
+    expect receive("bob") == ""
+
+    mine = send("ann", "rope alfie 1\n")
+    theirs = receive("bob")
+    expect mine.starts_with("ann sets Alfie's rope to 1.\n  Alfie trims ")
+    expect mine.strip_suffix("Waiting for bob.\n") is some(news)
+      and theirs == "{news}Your turn: stake, rope, fence or pass.\n"
+  })
+}
+
+test "trying a move and looking at a reach change nothing" with scenarios {
+  with_server(() => {
+    start_game(["ann", "bob"])
+    before = send("bob", "board\n")
+    expect send("bob", "try rope c 6\n").contains("Clover    k11  k11   6 ")
+    expect send("bob", "try rope a 6\n") == "No: Alfie isn't your goat.\n"
+    expect send("bob", "reach alfie\n").starts_with("Alfie has a rope of 1.5.")
+    expect send("bob", "reach gus\n") == "Gus isn't in this garden.\n"
+    expect send("bob", "board\n") == before
+    expect receive("ann") == ""
+  })
+}
+
+test "moves that arrive at once are played in turn, or refused" with scenarios {
+  with_server(() => {
+    names = ["ann", "bob", "cy"]
+    start_game(names)
+    replies = simulate(only: [], () => tasks.map_index(3, i => send(names[i], "pass\n")))
+    played = replies.count(reply => not reply.contains("No: it isn't your turn."))
+    expect played >= 1
+    for i, reply in replies {
+      moves =
+        (reply + receive(names[i])).lines().filter(line => line.ends_with(" passes.")).join(" ")
+      expect moves == names[..played].map(name => "{name} passes.").join(" ")
+    }
+  })
+}
+
+test "a game is played to its end, and its players can start another" with scenarios {
+  with_server(() => {
+    start_game(["ann", "bob"])
+    var last = ""
+    for round in 1..=24 {
+      expect send("ann", "pass\n").ends_with("Round {round} of 24. Waiting for bob.\n")
+      _ = send("bob", "pass\n")
+      last = receive("ann")
+    }
+
+    expect last.contains("The game is over.")
+    expect send("ann", "new 2\n").starts_with("Game 2 has ann")
+  })
+}

@@ -19,8 +19,23 @@ fn Lobby.start_match(edit self, edit tx: Tx, id: Int, names: [Text]) {
 pub fn Lobby.act(edit self, edit tx: Tx, name: Str, action: Action) fails Refused {
   :playing(id, seat) = @players.at(name).place
     else fail Refused { reason: "you aren't in a game that has begun." }
-  if action is not :board { fail Refused { reason: "there are no moves yet." } }
-  @tell(edit tx, name, report.board(@matches.at(id).game, seat))
+  game = @matches.at(id).game
+  refusal = report.refusal(() => match action {
+    :play(move) => @play(edit tx, id, seat, move)
+    :preview(move) => @tell(edit tx, name, report.preview(game, seat, move))
+    :board => @tell(edit tx, name, report.board(game, seat))
+    :reach(goat) => @tell(edit tx, name, report.reach(game.garden, goat))
+  })
+
+  if refusal is some(reason) { fail Refused { reason } }
+}
+
+fn Lobby.play(edit self, edit tx: Tx, id: Int, seat: Seat, move: Move) {
+  edit game = @matches.at_to_edit(id).game
+  outcome = game.play(seat, move)
+  news = report.turn(game, seat, move, outcome)
+  @announce(edit tx, id, news)
+  @begin_turn(edit tx, id)
 }
 
 fn Lobby.withdraw(edit self, edit tx: Tx, id: Int, seat: Seat) {

@@ -13,8 +13,13 @@ pub fn board(game: Game, viewer: Seat) -> Text {
   "{picture(game, game.garden)}\n{if game.is_over() { ending(game) } else { prompt(game, viewer) }}"
 }
 
+// How things would stand after a move, before the goats eat.
+pub fn preview(game: Game, seat: Seat, move: Move) -> Text {
+  "{picture(game, game.preview(seat, move))}\nThat was only a try. Nothing has changed."
+}
+
 // The maps and the list of goats, for the game's own garden or a preview of it.
-pub fn picture(game: Game, garden: Garden) -> Text {
+fn picture(game: Game, garden: Garden) -> Text {
   var lines: List<Text> = [
     "",
     map.overview(garden),
@@ -74,7 +79,7 @@ fn ending(game: Game) -> Text {
 
 // One goat's reach, and how long a rope would bring it to a flower bed.
 pub fn reach(garden: Garden, goat: Goat) -> Text {
-  tether = garden.yard.tether(goat)
+  tether = garden.yard.find(goat) else return "{goat.title} isn't in this garden."
   var beds = List<(Int, grid.Square)>()
   for square, found in rope.measure(garden.yard.blocked, tether.stake, rope.longest) {
     if found is some(needed) and garden.lawn.covers[square].is_bed() { beds.push((needed, square)) }
