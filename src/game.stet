@@ -46,6 +46,7 @@ pub fn Game.is_over(self) -> Bool {
 pub fn Game.play(edit self, seat: Seat, move: Move) -> Outcome {
   claim if succeeds { seat == old @turn and not (old self).is_over() }
   claim if fails { self == old self }
+  claim if seat == old @turn and not (old self).is_over() and move is :pass { succeeds }
 
   // Nobody touches a rival's stake or rope.
   claim every goat: Goat {

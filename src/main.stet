@@ -7,6 +7,7 @@ import net
 import tasks
 import server/listener
 import ./lobby { Shared }
+import ./referee
 import ./talk
 
 // Serves Goats on Tethers, a territory game for two to four players.
@@ -25,6 +26,7 @@ fn main() {
       port => Console.line("listening on {address.line_with_port(port)}"),
       connection => talk.handle_connection(edit connection),
       talk.send_goodbye,
+      background: referee.keep_time,
     )
     if not has_listened { tasks.quit(1) }
   }

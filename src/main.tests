@@ -200,3 +200,44 @@ test "a game is played to its end, and its players can start another" with scena
     expect send("ann", "new 2\n").starts_with("Game 2 has ann")
   })
 }
+
+test "a turn is passed after two minutes, whatever else its player types" with scenarios {
+  with_server(() => {
+    start_game(["ann", "bob", "cy"])
+    wait(100s)
+    _ = send("ann", "board\nrope c 2\ntry pass\n")
+    _ = send("cy", "leave\n")
+    expect receive("bob") == "cy has left, and taken their goats home.\n"
+    wait(20s)
+    expect receive("bob").starts_with("ann ran out of time.\nann passes.\n")
+    wait(100s)
+    expect send("bob", "pass\n").starts_with("bob passes.")
+  })
+}
+
+test "three missed turns in a row lose the seat, and a move starts the count again" with scenarios {
+  with_server(() => {
+    start_game(["ann", "bob"])
+    for round in 1..=5 {
+      if round == 3 { _ = send("ann", "pass\n") } else { wait(121s) }
+      expect send("bob", "pass\n").ends_with("Round {round + 1} of 24. Waiting for ann.\n")
+      _ = send("ann", "rope c 2\n")  // This is refused, so it doesn't count as a move.
+    }
+
+    wait(121s)
+    expect receive("ann").ends_with("You've missed 3 turns in a row, and lost your seat.\n")
+    expect receive("bob").contains("bob wins!")
+  })
+}
+
+test "a player who stops reading holds nobody up" with scenarios {
+  with_server(() => {
+    start_game(["ann", "bob", "cy"])
+    _ = write_bytes("cy", "board\n".repeat(200), 0s)
+    expect send("ann", "pass\n").ends_with("Waiting for bob.\n")
+    expect send("bob", "pass\n").ends_with("Waiting for cy.\n")
+    wait(121s)
+    news = receive("ann")
+    expect news.contains("cy has left") and news.contains("Round 2 of 16. Your turn")
+  })
+}

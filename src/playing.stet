@@ -3,10 +3,18 @@ part of lobby
 
 import ./map
 
-data Match { game: Game }
+pub const turn_time = 2m
+pub const max_missed_turns = 3  // A player who misses this many in a row loses their seat.
+
+data Match {
+  game: Game,
+  deadline: MonotonicTime,  // for the turn that's being played
+  missed_turns: [Int; herd.max_seats] = [0; herd.max_seats],
+}
 
 fn Lobby.start_match(edit self, edit tx: Tx, id: Int, names: [Text]) {
-  @matches.put(id, Match { game: Game(u64(Random.below(1 << 62)), names) })
+  game = Game(u64(Random.below(1 << 62)), names)
+  @matches.put(id, Match { game, deadline: Clock.monotonic() + turn_time })
   for seat, name in names {
     @players.at_to_edit(name).place = :playing(id, seat)
     goats = herd.owned_by(seat).map(goat => copy goat.title).join(" and ")
@@ -21,7 +29,10 @@ pub fn Lobby.act(edit self, edit tx: Tx, name: Str, action: Action) fails Refuse
     else fail Refused { reason: "you aren't in a game that has begun." }
   game = @matches.at(id).game
   refusal = report.refusal(() => match action {
-    :play(move) => @play(edit tx, id, seat, move)
+    :play(move) => {
+      @matches.at_to_edit(id).missed_turns[seat] = 0
+      @play(edit tx, id, seat, move)
+    }
     :preview(move) => @tell(edit tx, name, report.preview(game, seat, move))
     :board => @tell(edit tx, name, report.board(game, seat))
     :reach(goat) => @tell(edit tx, name, report.reach(game.garden, goat))
@@ -38,6 +49,29 @@ fn Lobby.play(edit self, edit tx: Tx, id: Int, seat: Seat, move: Move) {
   @begin_turn(edit tx, id)
 }
 
+pub fn Lobby.overdue_games(self, now: MonotonicTime) -> List<Int> {
+  @matches.keys_where((_, under_way) => under_way.deadline <= now)
+}
+
+// Passes for a player whose time is up, unless the game has moved on since it was found overdue.
+pub fn Lobby.time_out(edit self, edit tx: Tx, id: Int, now: MonotonicTime) {
+  edit under_way = @matches.get_to_edit(id) else return
+  if now < under_way.deadline { return }
+
+  seat = under_way.game.turn
+  name = copy under_way.game.services[seat].name
+  under_way.missed_turns[seat] += 1
+  is_absent = under_way.missed_turns[seat] >= max_missed_turns
+
+  @announce(edit tx, id, "{name} ran out of time.")
+  if is_absent {
+    @tell(edit tx, name, "You've missed {max_missed_turns} turns in a row, and lost your seat.")
+    @withdraw(edit tx, id, seat)
+  } else {
+    @play(edit tx, id, seat, :pass) catch _ { panic("a pass on one's own turn was refused") }
+  }
+}
+
 fn Lobby.withdraw(edit self, edit tx: Tx, id: Int, seat: Seat) {
   edit game = @matches.at_to_edit(id).game
   was_their_turn = game.turn == seat
@@ -50,8 +84,9 @@ fn Lobby.withdraw(edit self, edit tx: Tx, id: Int, seat: Seat) {
   if was_their_turn or is_over { @begin_turn(edit tx, id) }
 }
 
-// Shows everyone the board. If the game is over, that ends it.
+// Starts the clock and shows everyone the board. If the game is over, that ends it.
 fn Lobby.begin_turn(edit self, edit tx: Tx, id: Int) {
+  @matches.at_to_edit(id).deadline = Clock.monotonic() + turn_time
   game = copy @matches.at(id).game
   for seat in game.seats() {
     name = game.services[seat].name

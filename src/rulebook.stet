@@ -1,6 +1,7 @@
 // The rules, as a player reads them.
 import ./game { panels_each }
 import ./lawn { regrowth_turns }
+import ./lobby
 import ./map
 import ./pay { flower_fine, per_bloom, per_square }
 import ./yard { max_carry }
@@ -8,7 +9,7 @@ import ./yard { max_carry }
 pub const text: Text = """
   You run a lawn service with two goats. Whoever has the most coins wins.
 
-  On your turn, do one thing:
+  On your turn, you have {lobby.turn_time.seconds()} seconds to do one thing:
     Move a stake, with its goat, to lawn up to {max_carry} columns and {max_carry} rows away.
     Change a rope's length. A goat that it no longer reaches returns to its stake.
     Put down one of your {panels_each} fence panels, which covers two squares of lawn for

@@ -1,0 +1,80 @@
+import random
+
+test "an outbox that overflows ends with a goodbye, and grows no more" {
+  var state = Lobby {}, tx = Tx.for_test()
+  expect state.arrive("ann")
+  for _ in 0..300 { state.tell(edit tx, "ann", "x".repeat(1023)) }
+  outbox = state.take_outbox("ann")
+  expect outbox.is_last and outbox.text.ends_with("x\nYou fell too far behind. Goodbye.\n")
+  expect outbox.text.size < max_outbox_size + 100
+}
+
+test "a move that just beats the referee isn't followed by a timeout" {
+  var state = Lobby {}, tx = Tx.for_test()
+  expect state.arrive("ann") and state.arrive("bob")
+  state.open_game(edit tx, "ann", 2)
+  state.join(edit tx, "bob", 1)
+  _ = tasks.sleep(turn_time)
+  now = Clock.monotonic()
+  expect state.overdue_games(now) == [1]
+
+  state.act(edit tx, "ann", :play(:pass))
+  state.time_out(edit tx, 1, now)
+  expect state.matches.at(1).game.turn == 1
+}
+
+test "a long list of games is cut short" {
+  var state = Lobby {}, tx = Tx.for_test()
+  for i in 0..25 {
+    expect state.arrive("p{i}")
+    state.open_game(edit tx, "p{i}", 2)
+  }
+
+  expect state.list_games().ends_with("Game 20 has p19, and needs 1 more.\nAnd 5 more.")
+}
+
+test "whatever players do, they have one place each, and leave nothing behind" (seed: u64) {
+  var rng = random.new(seed), state = Lobby {}, tx = Tx.for_test()
+  for _ in 0..80 {
+    name = "p{rng.below(5)}"
+    _ = state.arrive(name)
+    var draft = copy state
+    {
+      match rng.below(10) {
+        0 => draft.open_game(edit tx, name, rng.between(2, 4))
+        1..=4 => draft.join(edit tx, name, state.last_id - rng.below(2))
+        5 => draft.leave(edit tx, name)
+        6 => draft.depart(edit tx, name)
+        7 => draft.act(edit tx, name, :play(:pass))
+        else => {
+          now = Clock.monotonic() + turn_time
+          for id in state.overdue_games(now) { draft.time_out(edit tx, id, now) }
+        }
+      }
+    } catch _ {
+      continue
+    }
+
+    state = draft
+    expect_places_to_agree(state)
+  }
+
+  for name in state.players.keys() { state.depart(edit tx, name) }
+  expect state.players.is_empty() and state.open_games.is_empty() and state.matches.is_empty()
+}
+
+fn expect_places_to_agree(state: Lobby) {
+  var places = List<(Text, Place)>()
+  state.open_games.each((id, open) => {
+    for name in open.names { places.push((name, :waiting(id))) }
+  })
+
+  for id in state.matches.keys() {
+    game = state.matches.at(id).game
+    expect not game.is_over()
+    for seat in game.seats() { places.push((game.services[seat].name, :playing(id, seat))) }
+  }
+
+  for (name, place) in places { expect state.players.at(name).place == place }
+  expect places.size == state.players.count((_, player) => player.place is not :hall)
+}
