@@ -89,7 +89,7 @@ test "help and the rules fit 80 columns, and a bad line only gets a hint" with s
 test "a game is listed until it's full, and then it begins" with scenarios {
   with_server(() => {
     for name in ["ann", "bob", "cy"] { arrive(name) }
-    expect send("ann", "new 3\n") == "Game 1 has ann, and needs 2 more. Others can type: join 1\n"
+    expect send("ann", "new 3\n") == "Game 1 has ann, and needs 2 more.\nOthers can type: join 1\n"
     expect send("ann", "new 2\njoin 1\n")
       == "No: you're in a game already. Type leave first.\n".repeat(2)
     _ = send("bob", "join 1\n")

@@ -129,7 +129,8 @@ fn describe_payout(game: Game, payout: Payout) -> Text {
     if share > 0 { paid.push("{game.services[seat].name} +{share}") }
   }
 
-  "The patch {patch_name(payout.patch)} is neatly finished: {paid.join(", ")}."
+  gap = if paid.size > 2 { "\n    " } else { " " }  // More than two names may not fit the line.
+  "The patch {patch_name(payout.patch)} is neatly finished:{gap}{paid.join(", ")}."
 }
 
 fn patch_name(patch: Patch) -> Text { "around {grid.name(grid.middle_of(patch))}" }

@@ -22,6 +22,13 @@ test "a turn is told as its move, its meals and its payouts" {
     """
 }
 
+test "a tie between the longest names fits 80 columns" {
+  long_names = List.filled_by(4, i => "elevenchars{i}")
+  payout = Payout { patch: 15, shares: each([30, 0, 30, 0], [10, 10, 10, 10]) }
+  news = turn(Game(1, long_names), 0, :pass, Outcome { meals: [], payouts: [payout] })
+  expect news.lines().all(line => line.size <= 80)
+}
+
 test "the board fits 80 columns, and says whose turn it is" {
   game = Game(1, names)
   expect board(game, 0).lines().all(line => line.size <= 80)

@@ -42,7 +42,7 @@ pub fn Lobby.join(edit self, edit tx: Tx, name: Str, id: Int) fails Refused {
     @start_match(edit tx, id, names)
   } else {
     @players.at_to_edit(name).place = :waiting(id)
-    @tell(edit tx, name, "{@describe_open(id)} Others can type: join {id}")
+    @tell(edit tx, name, "{@describe_open(id)}\nOthers can type: join {id}")
   }
 }
 
