@@ -88,9 +88,10 @@ fn Lobby.withdraw(edit self, edit tx: Tx, id: Int, seat: Seat) {
 fn Lobby.begin_turn(edit self, edit tx: Tx, id: Int) {
   @matches.at_to_edit(id).deadline = Clock.monotonic() + turn_time
   game = copy @matches.at(id).game
+  picture = report.picture(game, game.garden)  // Drawing it is most of a turn's work.
   for seat in game.seats() {
     name = game.services[seat].name
-    @tell(edit tx, name, report.board(game, seat))
+    @tell(edit tx, name, "{picture}\n{report.status(game, seat)}")
     if game.is_over() {
       @players.at_to_edit(name).place = :hall
       @tell(edit tx, name, "To play again, type games or new 2.")

@@ -10,7 +10,11 @@ import ./yard
 
 // The maps, the list of goats, and whose turn it is or who has won.
 pub fn board(game: Game, viewer: Seat) -> Text {
-  "{picture(game, game.garden)}\n{if game.is_over() { ending(game) } else { prompt(game, viewer) }}"
+  "{picture(game, game.garden)}\n{status(game, viewer)}"
+}
+
+pub fn status(game: Game, viewer: Seat) -> Text {
+  if game.is_over() { ending(game) } else { prompt(game, viewer) }
 }
 
 // How things would stand after a move, before the goats eat.
@@ -19,7 +23,7 @@ pub fn preview(game: Game, seat: Seat, move: Move) -> Text {
 }
 
 // The maps and the list of goats, for the game's own garden or a preview of it.
-fn picture(game: Game, garden: Garden) -> Text {
+pub fn picture(game: Game, garden: Garden) -> Text {
   var lines: List<Text> = [
     "",
     map.overview(garden),
