@@ -1,5 +1,4 @@
 // One garden: the tethered goats, the lawn that they eat, and what each service has earned.
-import arrays
 import ./grid { Patch, Square, patch_count }
 import ./herd { Goat, Seat, max_seats }
 import ./lawn { Cover, Covers, Lawn, Mouthful }
@@ -34,7 +33,9 @@ spec fn Garden.all_grass(self) -> Int {
 }
 
 pub fn Garden.new(covers: Covers) -> Garden {
-  Garden { yard: Yard(arrays.map(covers, cover => cover is :shed | :fence)), lawn: Lawn(covers) }
+  var blocked = [false; grid.square_count]
+  for square, cover in covers { blocked[square] = cover is :shed | :fence }
+  Garden { yard: Yard(blocked), lawn: Lawn(covers) }
 }
 
 pub fn Garden.bring(edit self, goat: Goat, stake: Square) { @yard.bring(goat, stake) }

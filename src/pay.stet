@@ -1,5 +1,4 @@
 // What the garden's owner pays, and to whom. All amounts are in coins.
-import arrays
 import ./herd { Seat, max_seats }
 import ./lawn { Work }
 
@@ -30,7 +29,12 @@ pub fn shares(work: Work) -> [Int; max_seats] {
   price = per_square * work.trimmed.sum() + per_bloom * work.blooms
   most = work.trimmed.max() else panic("there are always four seats")
   share = price / work.trimmed.count(n => n == most)
-  arrays.map(work.trimmed, n => if n == most { share } else { 0 })
+  var paid = [0; max_seats]
+  for seat, trimmed in work.trimmed {
+    if trimmed == most { paid[seat] = share }
+  }
+
+  paid
 }
 
 expect shares(Work { trimmed: [9, 0, 0, 0] }) == [18, 0, 0, 0]
