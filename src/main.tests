@@ -27,6 +27,13 @@ test "a player is asked for a name until it's a good one" with scenarios {
   })
 }
 
+test "a visitor can quit without giving a name" with scenarios {
+  with_server(() => {
+    reply = write_bytes("a", "quit\n", 1s)
+    expect reply.bytes().ends_with("name?\nGoodbye.\n") and reply.is_closed()
+  })
+}
+
 test "a name is held until its connection ends" with scenarios {
   with_server(() => {
     arrive("ann")

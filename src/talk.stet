@@ -24,7 +24,7 @@ fn depart(name: Str) {
 }
 
 pub fn handle_connection(edit connection: listener.Connection) {
-  presence = greet(edit connection)
+  presence = greet(edit connection) else return connection.send("Goodbye.\n")
   name = presence.name
   connection.idle_timeout = 1h  // A player may wait a long time for rivals.
   connection.send("Hello, {name}. Type games to find a game, new 2 to open one, rules or help.\n")
@@ -70,8 +70,8 @@ fn obey(edit state: Lobby, edit tx: Tx, name: Str, request: Command) {
   }
 }
 
-// Asks for a name until the player gives one that's free.
-fn greet(edit connection: listener.Connection) -> Presence {
+// Asks for a name until the player gives one that's free. Returns none if they quit.
+fn greet(edit connection: listener.Connection) -> Presence? {
   connection.send("Welcome to Goats on Tethers. What's your name?\n")
   loop {
     connection.mark_idle()
@@ -81,6 +81,7 @@ fn greet(edit connection: listener.Connection) -> Presence {
       continue
     }
 
+    if name == "quit" { return none }
     if shared_state.change(Shared, (state, _) => state.arrive(name)) { return Presence { name } }
     connection.send("No: that name is taken. What's your name?\n")
   }
