@@ -21,3 +21,28 @@ SPEC.md is a short brief. These readings of it shape the game most, and the owne
 5. A patch is paid for only when it's finished, and the same work is never paid for twice.
 6. Only I can play my turn or handle my goats, and a move that's refused costs me nothing.
 7. A rival who goes silent, stops reading or drops out can't hold up my game for long.
+
+## Other rules
+The game's own rules, as the `rules` command gives them, are in src/rulebook.stet. Besides those:
+
+- A name is 1 to 12 ASCII letters or digits, is shown in lower case, and is held until its
+  connection ends. Commands ignore case, and a blank line is ignored.
+- Anyone may join any open game. Seats go in the order of joining, and seat 1 moves first. Those
+  who are waiting hear nothing until the game begins. `games` lists the 20 oldest.
+- Each garden is random, with four quarters that are alike. Two services start in opposite corners.
+  Three leave a corner empty, which gives seats 1 and 3 more room than seat 2.
+- Goats start on ropes of 1.5, with no flowers in reach.
+- Goats don't block each other or each other's ropes, and may share a square. Stakes may not.
+- A stake can be carried over a shed or a fence, so no goat is penned in for good.
+- Stakes and panels go only on lawn, and not on a bed, even an eaten one. A panel can't cover a
+  stake or a goat. Covering a patch's last grass can finish it.
+- A move that would change nothing is refused.
+- Of equally good squares at the same distance, a goat eats the first in reading order.
+- An eaten bed doesn't stop its patch from being finished, but adds nothing to the price. The odd
+  coins of a shared patch aren't paid. A total can be negative, and equal totals share the win.
+- A turn is passed after two minutes. Three such turns in a row lose the seat.
+- Leaving or disconnecting gives up the seat for good. That service's goats go, its fences and
+  stubble stay, and it can't win, though it can still take a patch's pay from those who trimmed
+  less. The others keep the same number of rounds, and the last one left wins.
+- A connection ends after a minute of silence at the name prompt or an hour later on, at a line of
+  over 256 bytes, after a minute of not reading, or once 256 KB is waiting to be sent to it.
