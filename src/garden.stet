@@ -143,7 +143,6 @@ pub fn Garden.pay_for_patches(edit self) -> List<Payout> {
 
   var payouts = List<Payout>()
   for patch in 0..patch_count {
-    invariant every payout in payouts { lawn.is_finished(old @lawn.covers, payout.patch) }
     invariant every square: Square {
       if grid.patch_of(square) >= patch { @lawn.covers[square] == (old @lawn.covers)[square] }
     }

@@ -74,6 +74,7 @@ pub fn Lawn.best_square(self, reach: Reach) -> Square? {
       best_appeal == 0
     }
 
+    // Nothing in reach so far beats the best, which is why both preferences hold.
     invariant every seen in 0..square {
       if reach[seen] is not none { @covers[seen].appeal() <= best_appeal }
     }

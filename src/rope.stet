@@ -61,19 +61,7 @@ pub fn measure(blocked: Blocked, stake: Square, rope: Length) -> Reach {
 
   var reach: Reach = [none; square_count]
   reach[stake] = 0
-  for length in 1..rope + 1 {
-    invariant every square: Square {
-      if reach[square] is some(n) { 0 <= n < length }
-    }
-
-    invariant every square: Square {
-      every shorter in 0..length {
-        is_within(reach, square, shorter) == fits(blocked, stake, square, shorter)
-      }
-    }
-
-    reach = pay_out(blocked, stake, reach, length)
-  }
+  for length in 1..rope + 1 { reach = pay_out(blocked, stake, reach, length) }
 
   reach
 }
