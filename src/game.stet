@@ -107,8 +107,14 @@ fn Game.advance(edit self) {
   }
 }
 
+pub spec fn Game.is_playing(self, seat: Seat) -> Bool {
+  seat < @services.size and not @services[seat].has_left
+}
+
 // The seats of the services that haven't left.
 pub fn Game.seats(self) -> List<Seat> {
+  claim every seat: Seat { result.has(seat) == @is_playing(seat) }
+
   var seats = List<Seat>()
   for seat, service in @services {
     if not service.has_left { seats.push(seat) }
@@ -119,7 +125,20 @@ pub fn Game.seats(self) -> List<Seat> {
 
 // Of the services that haven't left, those with the most coins.
 pub fn Game.leaders(self) -> List<Seat> {
+  claim every seat: Seat {
+    result.has(seat)
+      == (@is_playing(seat) and every rival: Seat {
+        if @is_playing(rival) { @coins(rival) <= @coins(seat) }
+      })
+  }
+
   seats = @seats()
   most = seats.map(seat => @garden.accounts[seat].total()).max()
   seats.filter(seat => @garden.accounts[seat].total() == most)
+}
+
+// This doesn't call Account.total, so that a slip there can't go unnoticed.
+spec fn Game.coins(self, seat: Seat) -> Int {
+  account = @garden.accounts[seat]
+  account.grass + account.patches - account.fines
 }

@@ -1,4 +1,6 @@
 import random
+import ./lawn { Cover, Covers }
+import ./report
 
 const names: List<Text> = ["ann", "bob", "cy", "di"]
 
@@ -53,6 +55,60 @@ test "a service that leaves is skipped and can't win, and the last one left does
   expect game.turn == 3 and not game.is_over()
   game.withdraw(0)
   expect game.is_over() and game.leaders() == [3]
+}
+
+// A game in a garden of paid stubble, but for `changes`. Each service's first goat is staked in the
+// middle of a patch of the top row, at b2, e2, h2 or k2, and its second is far below it.
+fn game_with(count: SeatCount, changes: [(Str, Cover)]) -> Game {
+  var covers: Covers = [:paid_stubble; grid.square_count]
+  for (name, cover) in changes { covers[square(name)] = cover }
+  var garden = Garden(covers)
+  for seat in 0..count {
+    for i, goat in herd.owned_by(seat) { garden.bring(goat, grid.at(3 * seat + 1, 9 * i + 1)) }
+  }
+
+  Game { ..Game(1, names[..count]), garden }
+}
+
+// Sheds on all of the first patch but for b1 and b2, where Alfie is staked.
+const sheds: List<(Str, Cover)> = ["a1", "c1", "a2", "c2", "a3", "b3", "c3"].map(at => (at, :shed))
+
+// Plays one turn, and then returns the last board's words as if that had been the last.
+fn ending_after_a_turn(take game: Game) -> Text {
+  pass(edit game)
+  game.round = game.last_round() + 1
+  report.status(game, 0).trim()
+}
+
+test "a patch's pay counts toward the win" {
+  game = game_with(2, sheds + [("b1", :grass(1)), ("b2", :stalks), ("e2", :grass(2))])
+  expect ending_after_a_turn(game) == """
+    The game is over.
+      ann: 1 for grass + 2 for patches - 0 in fines = 3
+      bob: 2 for grass + 0 for patches - 0 in fines = 2
+    ann wins!
+    """
+}
+
+test "a fine counts against the win, even if every total is negative" {
+  game = game_with(2, [("b2", :flowers), ("b11", :flowers), ("e2", :flowers)])
+  expect ending_after_a_turn(game) == """
+    The game is over.
+      bob: 0 for grass + 0 for patches - 8 in fines = -8
+      ann: 0 for grass + 0 for patches - 16 in fines = -16
+    bob wins!
+    """
+}
+
+test "equal totals share the win, however they were earned" {
+  food: List<(Str, Cover)> = [("b1", :grass(1)), ("e2", :grass(2)), ("h2", :grass(3))]
+  expect ending_after_a_turn(game_with(3, sheds + food + [("b2", :stalks)])) == """
+    The game is over.
+      ann: 1 for grass + 2 for patches - 0 in fines = 3
+      cy: 3 for grass + 0 for patches - 0 in fines = 3
+      bob: 2 for grass + 0 for patches - 0 in fines = 2
+    ann and cy share the win!
+    """
 }
 
 fn random_move(edit rng: random.Rng, game: Game) -> Move {
