@@ -4,7 +4,7 @@ import ./herd { Goat, Seat, max_seats }
 import ./lawn { Cover, Covers, Lawn, Mouthful }
 import ./pay { Account, flower_fine }
 import ./rope { Length }
-import ./yard { Yard }
+import ./yard { Tether, Yard }
 
 pub data Meal { goat: Goat, square: Square, mouthful: Mouthful }
 pub data Payout { patch: Patch, shares: [Int; max_seats] }
@@ -126,13 +126,150 @@ spec fn is_credited(before: Account, after: Account, mouthful: Mouthful) -> Bool
 // Feeds each goat once. They go in the order of their owners' seats, starting from `first`.
 pub fn Garden.graze(edit self, first: Seat) -> List<Meal> {
   claim every goat: Goat { @yard.rig(goat) == (old @yard).rig(goat) }
+  claim @yard.blocked == (old @yard).blocked
+
+  claim is_in_order(result, first)
+  claim is_eaten_once(result, old @yard, old @lawn.covers)
+  claim is_the_best_for_all(result, old @yard, old @lawn.covers, first)
+
+  // The goats, the lawn and the accounts change by just those meals.
+  claim every goat: Goat {
+    has_walked(goat, result, (old @yard).find(goat), @yard.find(goat))
+  }
+
+  claim every square: Square {
+    @lawn.ages[square] == age_after_meals(old @lawn, square, result)
+  }
+
+  claim @lawn.covers == after_meals(old @lawn.covers, result)
+  claim every seat: Seat {
+    @accounts[seat].grass == (old @accounts)[seat].grass + grass_earned(result, seat)
+      and @accounts[seat].fines == (old @accounts)[seat].fines + fines_owed(result, seat)
+      and @accounts[seat].patches == (old @accounts)[seat].patches
+  }
 
   var meals = List<Meal>()
-  for goat in @yard.goats().sorted_by(goat => (goat.owner - first).floor_mod(max_seats)) {
+  line = @yard.goats().sorted_by(goat => (goat.owner - first).floor_mod(max_seats))
+  prove every i in 0..line.size {
+    every j in 0..i { is_ahead(line[j], line[i], first) }
+  }
+
+  prove every goat: Goat { line.has(goat) == (@yard.find(goat) is not none) }
+  for place, goat in line {
+    invariant every goat: Goat { @yard.rig(goat) == (old @yard).rig(goat) }
+    invariant @yard.blocked == (old @yard).blocked
+    invariant every meal in meals {
+      every later in place..line.size { is_ahead(meal.goat, line[later], first) }
+    }
+
+    invariant every goat: Goat {
+      has_walked(goat, meals, (old @yard).find(goat), @yard.find(goat))
+    }
+
+    invariant every square: Square {
+      @lawn.ages[square] == age_after_meals(old @lawn, square, meals)
+    }
+
+    invariant is_in_order(meals, first)
+    invariant @lawn.covers == after_meals(old @lawn.covers, meals)
+    invariant every meal in meals { @lawn.covers[meal.square] is :stubble(_) | :stalks }
+    invariant every square: Square {
+      @lawn.covers[square] == (old @lawn.covers)[square]
+        or any meal in meals { meal.square == square }
+    }
+
+    invariant is_eaten_once(meals, old @yard, old @lawn.covers)
+    invariant every earlier in 0..place {
+      every square: Square {
+        if (old @yard).reaches(line[earlier], square) {
+          is_not_missed((old @lawn.covers)[square], square, line[earlier], meals, first)
+        }
+      }
+    }
+
+    invariant every seat: Seat {
+      @accounts[seat].grass == (old @accounts)[seat].grass + grass_earned(meals, seat)
+        and @accounts[seat].fines == (old @accounts)[seat].fines + fines_owed(meals, seat)
+        and @accounts[seat].patches == (old @accounts)[seat].patches
+    }
+
     if @feed(goat) is some(meal) { meals.push(meal) }
   }
 
   meals
+}
+
+// Whether goat `a` eats before `b`, on the turn of seat `first`.
+pub spec fn is_ahead(a: Goat, b: Goat, first: Seat) -> Bool {
+  if (a.owner < first) == (b.owner < first) { Int(a) < Int(b) } else { b.owner < first }
+}
+
+// The goats eat in their order, and so none eats twice.
+pub spec fn is_in_order(meals: [Meal], first: Seat) -> Bool {
+  every i in 0..meals.size {
+    every j in 0..i { is_ahead(meals[j].goat, meals[i].goat, first) }
+  }
+}
+
+// Each mouthful was growing within its goat's reach, and no other goat is said to have eaten it.
+pub spec fn is_eaten_once(meals: [Meal], yard: Yard, covers: Covers) -> Bool {
+  every i, meal in meals {
+    yard.reaches(meal.goat, meal.square)
+      and covers[meal.square] == meal.food()
+      and every j in 0..i { meals[j].square != meal.square }
+  }
+}
+
+// No goat goes hungry or settles for less, unless the food went to a goat that was ahead of it.
+pub spec fn is_the_best_for_all(meals: [Meal], yard: Yard, covers: Covers, first: Seat) -> Bool {
+  every goat: Goat {
+    every square: Square {
+      if yard.reaches(goat, square) { is_not_missed(covers[square], square, goat, meals, first) }
+    }
+  }
+}
+
+spec fn is_not_missed(
+  cover: Cover,
+  square: Square,
+  goat: Goat,
+  meals: [Meal],
+  first: Seat,
+) -> Bool {
+  cover is not :grass(_) | :flowers or any meal in meals {
+    (meal.goat == goat and is_no_better(cover, meal))
+      or (meal.square == square and is_ahead(meal.goat, goat, first))
+  }
+}
+
+spec fn Meal.food(self) -> Cover {
+  if @mouthful is :grass(height) { :grass(height) } else { :flowers }
+}
+
+pub spec fn after_meals(covers: Covers, meals: [Meal]) -> Covers {
+  meal = meals.last() else return covers
+  var left = after_meals(covers, meals[..meals.size - 1])
+  left[meal.square] = if meal.mouthful is :flowers { :stalks } else { :stubble(meal.goat.owner) }
+  left
+}
+
+pub spec fn age_after_meals(lawn: Lawn, square: Square, meals: [Meal]) -> Int {
+  if any meal in meals { meal.square == square } { 0 } else { lawn.ages[square] }
+}
+
+// A goat that has eaten stands on that square, and any other stays where it was.
+pub spec fn has_walked(goat: Goat, meals: [Meal], before: Tether?, after: Tether?) -> Bool {
+  (every meal in meals {
+    if meal.goat == goat { after?.standing_at == meal.square }
+  }) and (after == before or any meal in meals { meal.goat == goat })
+}
+
+pub spec fn grass_earned(meals: [Meal], seat: Seat) -> Int {
+  meals.sum(meal => if meal.goat.owner == seat { height_of(meal.food()) } else { 0 })
+}
+
+pub spec fn fines_owed(meals: [Meal], seat: Seat) -> Int {
+  flower_fine * meals.count(meal => meal.goat.owner == seat and meal.mouthful is :flowers)
 }
 
 pub fn Garden.pay_for_patches(edit self) -> List<Payout> {

@@ -15,6 +15,13 @@ test "of two goats that want one mouthful, the mover's gets it" {
   expect garden.accounts.map(account => account.total()) == [0, 0, 3, 0]
 }
 
+test "on anyone's turn, every goat eats, starting with the mover's" {
+  var garden = garden_with([], elsewhere: :grass(1))
+  for goat in Goat.all { garden.bring(goat, 17 * Int(goat)) }
+  (first, order) = each((0, "abcdefgh"), (1, "cdefghab"), (2, "efghabcd"), (3, "ghabcdef"))
+  expect garden.graze(first).map(meal => copy meal.goat.initial()).join("") == order
+}
+
 test "a goat goes for flowers at its owner's cost, unless a fence is in the way" {
   var open = garden_with([("e2", :flowers)], elsewhere: :grass(3))
   open.bring(:alfie, square("b2"))

@@ -26,7 +26,8 @@ pub data Work { trimmed: [Int; max_seats] = [0; max_seats], blooms: Int = 0 }
 
 pub type Lawn {
   pub readonly covers: Covers,
-  ages: [Int; square_count] = [0; square_count],  // in turns, since each square's last stage began
+  // How many turns ago each square's latest stage began.
+  pub readonly ages: [Int; square_count] = [0; square_count],
 }
 
 pub fn Lawn.new(covers: Covers) -> Lawn { Lawn { covers } }
