@@ -273,9 +273,18 @@ pub spec fn fines_owed(meals: [Meal], seat: Seat) -> Int {
 }
 
 pub fn Garden.pay_for_patches(edit self) -> List<Payout> {
-  claim every payout in result { lawn.is_finished(old @lawn.covers, payout.patch) }
+  claim is_each_patch_paid_once(result, old @lawn.covers)
+  claim is_the_right_pay(result, old @lawn.covers)
+
+  // The lawn and the accounts change by just those payouts.
+  claim every square: Square {
+    @lawn.covers[square] == after_payouts((old @lawn.covers)[square], square, result)
+  }
+
   claim every seat: Seat {
-    @accounts[seat].patches == (old @accounts)[seat].patches + result.sum(p => p.shares[seat])
+    @accounts[seat].patches == (old @accounts)[seat].patches + pay_earned(result, seat)
+      and @accounts[seat].grass == (old @accounts)[seat].grass
+      and @accounts[seat].fines == (old @accounts)[seat].fines
   }
 
   var payouts = List<Payout>()
@@ -284,13 +293,69 @@ pub fn Garden.pay_for_patches(edit self) -> List<Payout> {
       if grid.patch_of(square) >= patch { @lawn.covers[square] == (old @lawn.covers)[square] }
     }
 
+    invariant every payout in payouts { payout.patch < patch }
+    invariant every i in 0..payouts.size {
+      every j in 0..i { payouts[j].patch < payouts[i].patch }
+    }
+
+    invariant every earlier in 0..patch {
+      lawn.is_finished(old @lawn.covers, earlier) == is_paid(earlier, payouts)
+    }
+
+    invariant is_the_right_pay(payouts, old @lawn.covers)
+    invariant every square: Square {
+      @lawn.covers[square] == after_payouts((old @lawn.covers)[square], square, payouts)
+    }
+
+    invariant every seat: Seat {
+      @accounts[seat].patches == (old @accounts)[seat].patches + pay_earned(payouts, seat)
+        and @accounts[seat].grass == (old @accounts)[seat].grass
+        and @accounts[seat].fines == (old @accounts)[seat].fines
+    }
+
+    prove lawn.is_finished(@lawn.covers, patch) == lawn.is_finished(old @lawn.covers, patch)
+    prove every cover: Cover {
+      lawn.count_in(@lawn.covers, patch, cover) == lawn.count_in(old @lawn.covers, patch, cover)
+    }
+
     shares = pay.shares(@lawn.sign_off(patch) else continue)
+    prove every seat: Seat { shares[seat] == pay.owed_for(old @lawn.covers, patch, seat) }
     for seat, share in shares { @accounts[seat].patches += share }
     payouts.push(Payout { patch, shares })
   }
 
   payouts
 }
+
+spec fn is_paid(patch: Patch, payouts: [Payout]) -> Bool {
+  any payout in payouts { payout.patch == patch }
+}
+
+// There's one payout for each finished patch, and none for any other.
+pub spec fn is_each_patch_paid_once(payouts: [Payout], covers: Covers) -> Bool {
+  (every patch: Patch { is_paid(patch, payouts) == lawn.is_finished(covers, patch) })
+    and every i in 0..payouts.size {
+      every j in 0..i { payouts[j].patch < payouts[i].patch }
+    }
+}
+
+pub spec fn is_the_right_pay(payouts: [Payout], covers: Covers) -> Bool {
+  every payout in payouts {
+    every seat: Seat {
+      payout.shares[seat] == pay.owed_for(covers, payout.patch, seat)
+    }
+  }
+}
+
+pub spec fn after_payouts(cover: Cover, square: Square, payouts: [Payout]) -> Cover {
+  if cover is :stubble(_) and is_paid(grid.patch_of(square), payouts) {
+    :paid_stubble
+  } else {
+    cover
+  }
+}
+
+pub spec fn pay_earned(payouts: [Payout], seat: Seat) -> Int { payouts.sum(p => p.shares[seat]) }
 
 pub fn Garden.regrow(edit self) {
   claim @accounts == old @accounts

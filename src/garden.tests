@@ -57,3 +57,10 @@ test "a goat in the middle of a patch finishes it in nine mouthfuls, and it's pa
 
   expect garden.accounts[1] == Account { grass: 18, patches: 18 }
 }
+
+test "patches that are finished on the same turn are all paid for" {
+  var garden = garden_with([("a1", :stubble(0)), ("l12", :stubble(3)), ("j10", :flowers)], :shed)
+  expect garden.pay_for_patches()
+    == [Payout { patch: 0, shares: [2, 0, 0, 0] }, Payout { patch: 15, shares: [0, 0, 0, 10] }]
+  expect garden.accounts.map(account => account.total()) == [2, 0, 0, 10]
+}

@@ -117,10 +117,20 @@ pub spec fn is_finished(covers: Covers, patch: Patch) -> Bool {
     }
 }
 
+// How many of a patch's squares have this cover.
+pub spec fn count_in(covers: Covers, patch: Patch, cover: Cover) -> Int {
+  range_list(0, square_count).count(square => patch_of(square) == patch and covers[square] == cover)
+}
+
 // If the patch is finished, marks it as paid for and returns the work that went into it.
 pub fn Lawn.sign_off(edit self, patch: Patch) -> Work? {
   claim (result is not none) == is_finished(old @covers, patch)
   claim if result is none { @covers == old @covers }
+  claim if result is some(work) {
+    work.blooms == count_in(old @covers, patch, :flowers) and every seat: Seat {
+      work.trimmed[seat] == count_in(old @covers, patch, :stubble(seat))
+    }
+  }
 
   // The same work can't be signed off twice, and nothing else changes.
   claim if result is not none {
@@ -136,6 +146,13 @@ pub fn Lawn.sign_off(edit self, patch: Patch) -> Work? {
 
   var work = Work {}, signed_off = @covers, has_lawn = false
   for square in 0..square_count {
+    invariant work.blooms
+      == range_list(0, square).count(s => patch_of(s) == patch and @covers[s] == :flowers)
+    invariant every seat: Seat {
+      work.trimmed[seat]
+        == range_list(0, square).count(s => patch_of(s) == patch and @covers[s] == :stubble(seat))
+    }
+
     if patch_of(square) != patch { continue }
     match @covers[square] {
       :grass(_) | :paid_stubble => return none

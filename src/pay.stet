@@ -1,6 +1,7 @@
 // What the garden's owner pays, and to whom. All amounts are in coins.
+import ./grid { Patch }
 import ./herd { Seat, max_seats }
-import ./lawn { Work }
+import ./lawn { Covers, Work, count_in }
 
 pub const flower_fine = 8
 pub const per_square = 2  // for each square of lawn in a finished patch
@@ -26,6 +27,8 @@ pub fn shares(work: Work) -> [Int; max_seats] {
     }
   }
 
+  claim every seat: Seat { result[seat] == share_of(work.trimmed, work.blooms, seat) }
+
   price = per_square * work.trimmed.sum() + per_bloom * work.blooms
   most = work.trimmed.max() else panic("there are always four seats")
   share = price / work.trimmed.count(n => n == most)
@@ -35,6 +38,24 @@ pub fn shares(work: Work) -> [Int; max_seats] {
   }
 
   paid
+}
+
+spec fn share_of(trimmed: [Int], blooms: Int, seat: Seat) -> Int {
+  mine = trimmed.get(seat) else 0
+  if any n in trimmed { n > mine } { return 0 }
+  (per_square * trimmed.sum() + per_bloom * blooms) / max(trimmed.count(n => n == mine), 1)
+}
+
+// What a service is owed for a finished patch, going by what's on its squares.
+pub spec fn owed_for(covers: Covers, patch: Patch, seat: Seat) -> Int {
+  opaque
+  trimmed = [
+    count_in(covers, patch, :stubble(0)),
+    count_in(covers, patch, :stubble(1)),
+    count_in(covers, patch, :stubble(2)),
+    count_in(covers, patch, :stubble(3)),
+  ]
+  share_of(trimmed, count_in(covers, patch, :flowers), seat)
 }
 
 expect shares(Work { trimmed: [9, 0, 0, 0] }) == [18, 0, 0, 0]
