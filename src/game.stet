@@ -28,6 +28,16 @@ pub type Game {
   pub readonly turn: Seat = 0,
   pub readonly round: Int = 1,
 }
+  claim 2 <= @services.size <= herd.max_seats
+
+  // The game never waits for a service that has left.
+  claim @turn < @services.size and not @services[@turn].has_left
+
+  // A service's goats are in the garden for just as long as it's playing.
+  claim every goat: Goat {
+    (@garden.yard.find(goat) is not none)
+      == (goat.owner < @services.size and not @services[goat.owner].has_left)
+  }
 
 pub fn Game.new(seed: u64, names: [Text]) -> Game {
   Game {
@@ -39,6 +49,11 @@ pub fn Game.new(seed: u64, names: [Text]) -> Game {
 pub fn Game.last_round(self) -> Int { turns_per_game / @services.size }
 
 pub fn Game.is_over(self) -> Bool {
+  claim result
+    == (@round * @services.size > turns_per_game or not any a: Seat {
+      any b: Seat { a != b and @is_playing(a) and @is_playing(b) }
+    })
+
   @round > @last_round() or @services.count(service => not service.has_left) < 2
 }
 
@@ -46,6 +61,7 @@ pub fn Game.is_over(self) -> Bool {
 pub fn Game.play(edit self, seat: Seat, move: Move) -> Outcome {
   claim if succeeds { seat == old @turn and not (old self).is_over() }
   claim if fails { self == old self }
+  claim if succeeds { is_next_turn(old self, self) }
   claim if seat == old @turn and not (old self).is_over() and move is :pass { succeeds }
 
   // Nobody touches a rival's stake or rope.
@@ -61,12 +77,22 @@ pub fn Game.play(edit self, seat: Seat, move: Move) -> Outcome {
   meals = @garden.graze(seat)
   payouts = @garden.pay_for_patches()
   @garden.regrow()
+  prove every goat: Goat {
+    (@garden.yard.rig(goat) is none) == ((old @garden.yard).rig(goat) is none)
+  }
+
   @advance()
   Outcome { meals, payouts }
 }
 
 // Returns the garden as a move would leave it before the goats eat, whoever's turn it is.
 pub fn Game.preview(self, seat: Seat, move: Move) -> Garden {
+  claim if succeeds {
+    every goat: Goat {
+      (result.yard.find(goat) is none) == (@garden.yard.find(goat) is none)
+    }
+  }
+
   claim if succeeds {
     every goat: Goat {
       if goat.owner != seat { result.yard.rig(goat) == @garden.yard.rig(goat) }
@@ -93,17 +119,64 @@ pub fn Game.preview(self, seat: Seat, move: Move) -> Garden {
 pub fn Game.withdraw(edit self, seat: Seat) {
   require not @is_over()
 
-  @services[seat].has_left = true
-  for goat in herd.owned_by(seat) { @garden.send_home(goat) }
+  claim not @is_playing(seat)
+  claim if seat == old @turn {
+    is_next_turn(old self, self)
+  } else {
+    @turn == old @turn and @round == old @round
+  }
+
+  // The rivals' seats and goats, everyone's coins, and the lawn with its fences stay as they were.
+  claim @services
+    == (old @services).with_item_at(seat, Service { ..(old @services)[seat], has_left: true })
+  claim every goat: Goat {
+    @garden.yard.find(goat) == if goat.owner == seat { none } else { (old @garden.yard).find(goat) }
+  }
+
+  claim @garden.accounts == (old @garden).accounts and @garden.lawn == (old @garden).lawn
+
   if seat == @turn { @advance() }
+  @services[seat].has_left = true
+  goats = herd.owned_by(seat)
+  for i, goat in goats {
+    invariant every other: Goat {
+      @garden.yard.find(other)
+        == if goats[..i].has(other) { none } else { (old @garden.yard).find(other) }
+    }
+
+    @garden.send_home(goat)
+  }
 }
 
 // Gives the turn to the next service that's still playing.
 fn Game.advance(edit self) {
+  claim terminates
+  claim is_next_turn(old self, self)
+
   loop {
+    invariant (@turn == old @turn and @round == old @round)
+      or (is_next_turn(old self, self)
+        and @services[@turn].has_left
+        and (@round == old @round or @turn < old @turn))
+    decreases (old @turn - @turn - 1).floor_mod(@services.size)
+
     @turn = (@turn + 1) % @services.size
     if @turn == 0 { @round += 1 }
     if not @services[@turn].has_left { return }
+  }
+}
+
+// The turn has moved on, and no service that was playing has been skipped. A new round begins
+// each time that it goes past the last seat.
+spec fn is_next_turn(before: Game, after: Game) -> Bool {
+  if before.turn < after.turn {
+    after.round == before.round and every seat: Seat {
+      if before.turn < seat < after.turn { not before.is_playing(seat) }
+    }
+  } else {
+    after.round == before.round + 1 and every seat: Seat {
+      if before.turn < seat or seat < after.turn { not before.is_playing(seat) }
+    }
   }
 }
 

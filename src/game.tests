@@ -30,8 +30,7 @@ test "a service plays only its own turn and its own goats" {
 }
 
 test "a service has three panels, and a refused one isn't used up" {
-  var game = Game(1, names[..2])
-  game.garden = Garden([:paid_stubble; grid.square_count])
+  var game = game_with(2, [])
   expect game.play(0, :fence(square("l1"), :across)) fails :over_the_edge
   expect game.play(0, :fence(square("a12"), :down)) fails :over_the_edge
   for name in ["a1", "c1", "e1"] {
@@ -109,6 +108,19 @@ test "equal totals share the win, however they were earned" {
       bob: 2 for grass + 0 for patches - 0 in fines = 2
     ann and cy share the win!
     """
+}
+
+test "a service that has left still takes a patch's pay from one that trimmed less, but can't win" {
+  var game = game_with(
+    3,
+    sheds[2..] + [("a1", :stubble(2)), ("b1", :stubble(2)), ("c1", :shed), ("b2", :grass(1))],
+  )
+  game.withdraw(2)
+  outcome = game.play(0, :pass)
+  expect outcome.payouts == [Payout { patch: 0, shares: [0, 0, 6, 0] }]
+  expect game.garden.accounts.map(account => account.total()) == [1, 0, 6, 0]
+  expect game.leaders() == [0]
+  expect report.turn(game, 0, :pass, outcome).ends_with("neatly finished: cy +6.")
 }
 
 fn random_move(edit rng: random.Rng, game: Game) -> Move {

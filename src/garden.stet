@@ -33,6 +33,8 @@ spec fn Garden.all_grass(self) -> Int {
 }
 
 pub fn Garden.new(covers: Covers) -> Garden {
+  claim every goat: Goat { result.yard.find(goat) is none }
+
   var blocked = [false; grid.square_count]
   for square, cover in covers { blocked[square] = cover is :shed | :fence }
   Garden { yard: Yard(blocked), lawn: Lawn(covers) }

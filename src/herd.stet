@@ -19,7 +19,11 @@ pub table Goat | title: Str | owner: Seat {
 
 pub fn Goat.initial(self) -> Str { @name[..1] }
 
-pub fn owned_by(seat: Seat) -> List<Goat> { Goat.all.filter(goat => goat.owner == seat) }
+pub fn owned_by(seat: Seat) -> List<Goat> {
+  claim every goat: Goat { result.has(goat) == (goat.owner == seat) }
+
+  Goat.all.filter(goat => goat.owner == seat)
+}
 
 // Reads a goat's name or its initial, in lower case.
 pub fn parse(word: Str) -> Goat? {

@@ -2,7 +2,7 @@
 import random
 import ./garden { Garden }
 import ./grid { Square, at, side, square_count }
-import ./herd { max_seats }
+import ./herd { Goat, max_seats }
 import ./lawn { Cover, Covers }
 
 pub type SeatCount = Int where 2 <= it <= max_seats
@@ -14,11 +14,24 @@ const half = side / 2
 const first_stakes = [at(1, 1), at(4, 4)]
 
 pub fn new_garden(seed: u64, seat_count: SeatCount) -> Garden {
+  claim every goat: Goat {
+    (result.yard.find(goat) is not none) == (goat.owner < seat_count)
+  }
+
   var rng = random.new(seed)
   var garden = Garden(plant(edit rng))
   for seat in 0..seat_count {
+    invariant every goat: Goat { (garden.yard.find(goat) is not none) == (goat.owner < seat) }
+
     quarter = if seat_count == 2 { 2 * seat } else { seat }  // Two services start far apart.
-    for i, goat in herd.owned_by(seat) { garden.bring(goat, rotated(first_stakes[i], quarter)) }
+    goats = herd.owned_by(seat)
+    for i, goat in goats {
+      invariant every other: Goat {
+        (garden.yard.find(other) is not none) == (other.owner < seat or goats[..i].has(other))
+      }
+
+      garden.bring(goat, rotated(first_stakes[i], quarter))
+    }
   }
 
   garden
