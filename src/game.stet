@@ -2,8 +2,10 @@
 import ./garden { Garden, Meal, Payout }
 import ./grid { Square }
 import ./herd { Goat, Seat }
+import ./lawn { Covers }
 import ./layout { SeatCount }
 import ./rope { Length }
+import ./yard { Tether }
 
 const turns_per_game = 48  // Two, three and four all divide it.
 pub const panels_each = 3
@@ -59,10 +61,36 @@ pub fn Game.is_over(self) -> Bool {
 
 // Makes a move. Then the goats eat, finished patches are paid for, and the lawn grows.
 pub fn Game.play(edit self, seat: Seat, move: Move) -> Outcome {
-  claim if succeeds { seat == old @turn and not (old self).is_over() }
+  // Every lawful move is accepted from the seat whose turn it is, and nothing else is.
+  claim succeeds
+    == (seat == old @turn and not (old self).is_over() and (old self).is_lawful(seat, move))
   claim if fails { self == old self }
   claim if succeeds { is_next_turn(old self, self) }
-  claim if seat == old @turn and not (old self).is_over() and move is :pass { succeeds }
+
+  // The move does what it says. After it, the goats may walk, but their stakes and ropes stay.
+  claim if succeeds {
+    every goat: Goat {
+      @garden.yard.find(goat)?.stake == (old self).tether_after(move, goat)?.stake
+        and @garden.yard.find(goat)?.rope == (old self).tether_after(move, goat)?.rope
+    }
+  }
+
+  claim if succeeds {
+    every square: Square {
+      @garden.yard.blocked[square]
+        == ((old @garden.yard).blocked[square] or is_fenced_by(move, square))
+    }
+  }
+
+  // A fence takes one of the mover's panels, and no service changes in any other way.
+  claim if succeeds {
+    @services.size == (old @services).size and every i, before in old @services {
+      @services[i].name == before.name
+        and @services[i].has_left == before.has_left
+        and @services[i].panels
+          == before.panels - if i == seat and move is :fence(_, _) { 1 } else { 0 }
+    }
+  }
 
   // Nobody touches a rival's stake or rope.
   claim every goat: Goat {
@@ -87,12 +115,17 @@ pub fn Game.play(edit self, seat: Seat, move: Move) -> Outcome {
 
 // Returns the garden as a move would leave it before the goats eat, whoever's turn it is.
 pub fn Game.preview(self, seat: Seat, move: Move) -> Garden {
+  claim succeeds == @is_lawful(seat, move)
   claim if succeeds {
-    every goat: Goat {
-      (result.yard.find(goat) is none) == (@garden.yard.find(goat) is none)
-    }
+    every goat: Goat { result.yard.find(goat) == @tether_after(move, goat) }
   }
 
+  claim if succeeds { result.lawn.covers == @covers_after(move) }
+  claim if succeeds {
+    result.lawn.ages == @garden.lawn.ages and result.accounts == @garden.accounts
+  }
+
+  // Nobody touches a rival's stake or rope.
   claim if succeeds {
     every goat: Goat {
       if goat.owner != seat { result.yard.rig(goat) == @garden.yard.rig(goat) }
@@ -113,6 +146,66 @@ pub fn Game.preview(self, seat: Seat, move: Move) -> Garden {
   }
 
   garden
+}
+
+// Whether the rules let a service make this move, when its turn comes.
+spec fn Game.is_lawful(self, seat: Seat, move: Move) -> Bool {
+  match move {
+    :stake(goat, square) =>
+      goat.owner == seat and @is_lawn(square) and @garden.yard.can_move_stake(goat, square)
+    :rope(goat, length) => goat.owner == seat and @garden.yard.find(goat)?.rope != length
+    :fence(square, direction) => @services.get(seat) is some(service)
+      and service.panels > 0
+      and panel_end(square, direction) is some(end)
+      and @is_lawn(square)
+      and @is_lawn(end)
+      and @garden.yard.has_room_for(square, end)
+    :pass => true
+  }
+}
+
+spec fn Game.is_lawn(self, square: Square) -> Bool {
+  @garden.lawn.covers[square] is :grass(_) | :stubble(_) | :paid_stubble
+}
+
+// A panel's second square, or none if that's outside the garden.
+spec fn panel_end(square: Square, direction: Direction) -> Square? {
+  match direction {
+    :across => if square % grid.side < grid.side - 1 { square + 1 } else { none }
+    :down => if square + grid.side < grid.square_count { square + grid.side } else { none }
+  }
+}
+
+spec fn is_fenced_by(move: Move, square: Square) -> Bool {
+  move is :fence(start, direction) and (square == start or square == panel_end(start, direction))
+}
+
+// The lawn as a move leaves it, before the goats eat.
+spec fn Game.covers_after(self, move: Move) -> Covers {
+  var covers = @garden.lawn.covers
+  if move is :fence(square, direction) and panel_end(square, direction) is some(end) {
+    covers[square] = :fence
+    covers[end] = :fence
+  }
+
+  covers
+}
+
+// A goat's tether as a move leaves it, before the goats eat.
+spec fn Game.tether_after(self, move: Move, goat: Goat) -> Tether? {
+  tether = @garden.yard.find(goat) else return none
+  match move {
+    :stake(moved, stake) if moved == goat => Tether { ..tether, stake, standing_at: stake }
+    :rope(moved, length) if moved == goat => {
+      can_stay = rope.fits(@garden.yard.blocked, tether.stake, tether.standing_at, length)
+      Tether {
+        ..tether,
+        rope: length,
+        standing_at: if can_stay { tether.standing_at } else { tether.stake },
+      }
+    }
+    else => tether
+  }
 }
 
 // The service takes its goats home and can't win. Its fences stay.

@@ -73,12 +73,21 @@ pub fn Yard.walk(edit self, goat: Goat, to: Square) {
 // no goat can be penned in for good.
 pub fn Yard.move_stake(edit self, goat: Goat, to: Square) fails Refusal {
   claim if fails { self == old self }
+  claim succeeds == (old self).can_move_stake(goat, to)
 
   tether = @tether(goat)
   if to == tether.stake { fail Refusal.no_change }
   if grid.squares_apart(tether.stake, to) > max_carry { fail Refusal.too_far }
   @check_free(to)
   @tethers[Int(goat)] = Tether { ..tether, stake: to, standing_at: to }
+}
+
+pub spec fn Yard.can_move_stake(self, goat: Goat, to: Square) -> Bool {
+  @find(goat) is some(tether)
+    and -max_carry <= grid.column(to) - grid.column(tether.stake) <= max_carry
+    and -max_carry <= grid.row(to) - grid.row(tether.stake) <= max_carry
+    and not @blocked[to]
+    and every i in 0..goat_count { @tethers[i]?.stake != to }
 }
 
 // A goat that the new rope wouldn't reach is led back to its stake.
