@@ -82,6 +82,53 @@ pub fn Game.play(edit self, seat: Seat, move: Move) -> Outcome {
     }
   }
 
+  // The meals and payouts that are reported are the right ones, and none is missing.
+  spec moved = (old self).covers_after(move)
+  claim if succeeds {
+    garden.is_in_order(result.meals, seat)
+      and garden.is_eaten_once(result.meals, @garden.yard, moved)
+      and garden.is_the_best_for_all(result.meals, @garden.yard, moved, seat)
+  }
+
+  claim if succeeds {
+    grazed = garden.after_meals(moved, result.meals)
+    garden.is_each_patch_paid_once(result.payouts, grazed)
+      and garden.is_the_right_pay(result.payouts, grazed)
+  }
+
+  // The goats, the accounts and the lawn change by just what's reported, and one turn's growth.
+  claim if succeeds {
+    every goat: Goat {
+      garden.has_walked(
+        goat,
+        result.meals,
+        (old self).tether_after(move, goat),
+        @garden.yard.find(goat),
+      )
+    }
+  }
+
+  claim if succeeds {
+    every owner: Seat {
+      before = (old @garden).accounts[owner]
+      after = @garden.accounts[owner]
+      after.grass == before.grass + garden.grass_earned(result.meals, owner)
+        and after.fines == before.fines + garden.fines_owed(result.meals, owner)
+        and after.patches == before.patches + garden.pay_earned(result.payouts, owner)
+    }
+  }
+
+  claim if succeeds {
+    grazed = garden.after_meals(moved, result.meals)
+    every square: Square {
+      @garden.lawn.has_grown_from(
+        square,
+        garden.after_payouts(grazed[square], square, result.payouts),
+        garden.age_after_meals((old @garden).lawn, square, result.meals),
+      )
+    }
+  }
+
   // A fence takes one of the mover's panels, and no service changes in any other way.
   claim if succeeds {
     @services.size == (old @services).size and every i, before in old @services {

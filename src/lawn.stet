@@ -173,6 +173,10 @@ pub fn Lawn.sign_off(edit self, patch: Patch) -> Work? {
 
 // Lets one turn's time pass.
 pub fn Lawn.regrow(edit self) {
+  claim every square: Square {
+    @has_grown_from(square, (old @covers)[square], (old @ages)[square])
+  }
+
   // Growing never counts as anyone's work.
   claim every square: Square {
     if @covers[square] is :stubble(_) { @covers[square] == (old @covers)[square] }
@@ -183,6 +187,18 @@ pub fn Lawn.regrow(edit self) {
     if @ages[square] < regrowth_turns { continue }
     @ages[square] = 0
     @covers[square] = next_stage(@covers[square])
+  }
+}
+
+// The square is as one more turn would leave one of this cover and age.
+pub spec fn Lawn.has_grown_from(self, square: Square, cover: Cover, age: Int) -> Bool {
+  if age + 1 < regrowth_turns { return @covers[square] == cover and @ages[square] == age + 1 }
+  @ages[square] == 0 and match cover {
+    :stubble(_) | :paid_stubble => @covers[square] == :grass(1)
+    :grass(1) => @covers[square] == :grass(2)
+    :grass(_) => @covers[square] == :grass(3)
+    :flowers | :stalks => @covers[square] == :flowers
+    :shed | :fence => @covers[square] == cover
   }
 }
 
