@@ -162,6 +162,12 @@ pub fn Game.play(edit self, seat: Seat, move: Move) -> Outcome {
 
 // Returns the garden as a move would leave it before the goats eat, whoever's turn it is.
 pub fn Game.preview(self, seat: Seat, move: Move) -> Garden {
+  require seat < @services.size and not @services[seat].has_left
+
+  // The other claims are about calls that return, so these show that a lawful move does.
+  claim never panics
+  claim terminates
+
   claim succeeds == @is_lawful(seat, move)
   claim if succeeds {
     every goat: Goat { result.yard.find(goat) == @tether_after(move, goat) }

@@ -45,11 +45,17 @@ pub fn Garden.bring(edit self, goat: Goat, stake: Square) { @yard.bring(goat, st
 pub fn Garden.send_home(edit self, goat: Goat) { @yard.send_home(goat) }
 
 pub fn Garden.move_stake(edit self, goat: Goat, to: Square) {
+  proved require @yard.find(goat) is not none
+
   @check_lawn(to)
   @yard.move_stake(goat, to)
 }
 
-pub fn Garden.set_rope(edit self, goat: Goat, length: Length) { @yard.set_rope(goat, length) }
+pub fn Garden.set_rope(edit self, goat: Goat, length: Length) {
+  proved require @yard.find(goat) is not none
+
+  @yard.set_rope(goat, length)
+}
 
 pub fn Garden.put_fence(edit self, a: Square, b: Square) {
   claim @accounts == old @accounts

@@ -72,6 +72,8 @@ pub fn Yard.walk(edit self, goat: Goat, to: Square) {
 // The goat is led to its new stake. Unlike a rope, whoever carries a stake can climb a fence, so
 // no goat can be penned in for good.
 pub fn Yard.move_stake(edit self, goat: Goat, to: Square) fails Refusal {
+  proved require @find(goat) is not none
+
   claim if fails { self == old self }
   claim succeeds == (old self).can_move_stake(goat, to)
 
@@ -92,6 +94,8 @@ pub spec fn Yard.can_move_stake(self, goat: Goat, to: Square) -> Bool {
 
 // A goat that the new rope wouldn't reach is led back to its stake.
 pub fn Yard.set_rope(edit self, goat: Goat, length: Length) fails Refusal {
+  proved require @find(goat) is not none
+
   claim if fails { self == old self }
 
   var tether = @tether(goat)
