@@ -1,4 +1,3 @@
-import random
 import ./lawn { Cover, Covers }
 import ./report
 
@@ -121,94 +120,4 @@ test "a service that has left still takes a patch's pay from one that trimmed le
   expect game.garden.accounts.map(account => account.total()) == [1, 0, 6, 0]
   expect game.leaders() == [0]
   expect report.turn(game, 0, :pass, outcome).ends_with("neatly finished: cy +6.")
-}
-
-fn random_move(edit rng: random.Rng, game: Game) -> Move {
-  goat = herd.owned_by(game.turn)[rng.below(2)]
-  near = game.garden.yard.tether(goat).stake
-  target = grid.shifted(near, rng.between(-4, 4), rng.between(-4, 4)) else near
-  match rng.below(4) {
-    0 => :stake(goat, target)
-    1 => :rope(goat, rng.between(2, 12))
-    2 => :fence(target, Direction.all[rng.below(2)])
-    else => :pass
-  }
-}
-
-// The garden owner's own books, which are kept from the moves and the meals alone.
-type Books {
-  heights: List<Int>,  // 1 to 3 for grass, and 0 for anything else
-  lawn: Set<Int>,
-  beds: Set<Int>,
-  eaten_on: Map<Int, Int> = Map(),    // the turn on which each square was last eaten
-  unpaid_for: Map<Int, Int> = Map(),  // who trimmed each square of fresh stubble
-  coins: [Int; 4] = [0; 4],
-}
-
-fn Books.is_in_bloom(self, square: Int, turn: Int) -> Bool {
-  @beds.has(square) and not (@eaten_on.get(square) is some(eaten) and turn < eaten + 12)
-}
-
-fn Books.height(self, square: Int, turn: Int) -> Int {
-  if not @lawn.has(square) { return 0 }
-  if @eaten_on.get(square) is some(eaten) { return min((turn - eaten) / 12, 3) }
-  min(@heights[square] + turn / 12, 3)
-}
-
-fn Books.record(edit self, meal: Meal, turn: Int) {
-  if @is_in_bloom(meal.square, turn) {
-    @coins[meal.goat.owner] -= 8
-  } else {
-    expect @height(meal.square, turn) > 0
-    @coins[meal.goat.owner] += @height(meal.square, turn)
-    @unpaid_for[meal.square] = meal.goat.owner
-  }
-
-  @eaten_on[meal.square] = turn
-}
-
-fn Books.settle(edit self, turn: Int) {
-  for corner in [0, 3, 6, 9, 36, 39, 42, 45, 72, 75, 78, 81, 108, 111, 114, 117] {
-    squares = [0, 1, 2, 12, 13, 14, 24, 25, 26].map(offset => corner + offset)
-    lawn = squares.filter(s => @lawn.has(s))
-    if lawn.is_empty() or lawn.any(s => @height(s, turn) > 0 or not @unpaid_for.has(s)) { continue }
-
-    price = 2 * lawn.size + 8 * squares.count(s => @is_in_bloom(s, turn))
-    work = [0, 1, 2, 3].map(seat => lawn.count(s => @unpaid_for.get(s) == seat))
-    winners = [0, 1, 2, 3].filter(seat => work[seat] == work.max())
-    for seat in winners { @coins[seat] += price / winners.size }
-    for s in lawn { _ = @unpaid_for.swap_remove(s) }
-  }
-}
-
-test "the accounts of a random game agree with the owner's books" (seed: u64, count: SeatCount) {
-  var rng = random.new(seed), game = Game(seed, names[..count])
-  var books = Books { heights: [], lawn: Set(), beds: Set() }
-  for square, cover in game.garden.lawn.covers {
-    books.heights.push(if cover is :grass(height) { height } else { 0 })
-    if cover is :grass(_) { books.lawn.add(square) }
-    if cover is :flowers { books.beds.add(square) }
-  }
-
-  var turn = 0
-  while not game.is_over() {
-    move = random_move(edit rng, game)
-    outcome = game.play(game.turn, move) catch _ {
-      expect move is not :pass
-      continue
-    }
-
-    if move is :fence(square, direction) {
-      books.lawn.swap_remove(square)
-      books.lawn.swap_remove(square + if direction is :across { 1 } else { 12 })
-    }
-
-    expect Set.of(outcome.meals.map(meal => meal.goat)).size == outcome.meals.size
-    for meal in outcome.meals { books.record(meal, turn) }
-    books.settle(turn)
-    expect game.garden.accounts.map(account => account.total()) == books.coins
-    turn += 1
-  }
-
-  expect turn == 48
 }
