@@ -6,9 +6,14 @@ import cli
 import net
 import tasks
 import server/listener
+import ./game
 import ./lobby { Shared }
 import ./referee
 import ./talk
+
+// Every move comes from a player or from the referee, whose claims say what each may play.
+claim never uses game.Game.play except [lobby.Lobby.play]
+claim never uses lobby.Lobby.play except [lobby.Lobby.act, lobby.Lobby.time_out]
 
 // Serves Goats on Tethers, a territory game for two to four players.
 data Options is cli.Cli {

@@ -25,6 +25,11 @@ fn Lobby.start_match(edit self, edit tx: Tx, id: Int, names: [Text]) {
 }
 
 pub fn Lobby.act(edit self, edit tx: Tx, name: Str, action: Action) fails Refused {
+  // A player's command plays just the move that they gave, from their own seat in their own game.
+  claim before Lobby.play(_, _, id, seat, move) {
+    (old @players).get(name)?.place == :playing(id, seat) and action == :play(move)
+  }
+
   :playing(id, seat) = @players.at(name).place
     else fail Refused { reason: "you aren't in a game that has begun." }
   game = @matches.at(id).game
@@ -42,6 +47,19 @@ pub fn Lobby.act(edit self, edit tx: Tx, name: Str, action: Action) fails Refuse
 }
 
 fn Lobby.play(edit self, edit tx: Tx, id: Int, seat: Seat, move: Move) {
+  // The move is played once, and the news is written from what came of it.
+  claim Game.play.calls.size == 1
+  claim before Game.play(_, mover, made) { mover == seat and made == move }
+  claim before report.turn(_, mover, made, told) {
+    mover == seat and made == move and last Game.play returned outcome and told == outcome
+  }
+
+  claim before Lobby.announce(_, _, game_id, text) {
+    game_id == id and last report.turn returned news and text == news
+  }
+
+  claim if succeeds { Lobby.announce called }
+
   edit game = @matches.at_to_edit(id).game
   outcome = game.play(seat, move)
   news = report.turn(game, seat, move, outcome)
@@ -55,6 +73,11 @@ pub fn Lobby.overdue_games(self, now: MonotonicTime) -> List<Int> {
 
 // Passes for a player whose time is up, unless the game has moved on since it was found overdue.
 pub fn Lobby.time_out(edit self, edit tx: Tx, id: Int, now: MonotonicTime) {
+  // The referee only ever passes, and only once the turn's time is up.
+  claim before Lobby.play(_, _, game_id, _, move) {
+    game_id == id and move is :pass and (old @matches).get(id) is some(was) and was.deadline <= now
+  }
+
   edit under_way = @matches.get_to_edit(id) else return
   if now < under_way.deadline { return }
 
