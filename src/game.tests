@@ -109,6 +109,34 @@ test "equal totals share the win, however they were earned" {
     """
 }
 
+test "the board shows each service's total, the panels that it has left, and where its goats are" {
+  var game = game_with(2, sheds + [("b1", :grass(3)), ("b2", :stalks), ("a12", :flowers)])
+  _ = game.play(0, :fence(square("l1"), :down))
+  expect report.picture(game, game.garden).ends_with("""
+    Service         Coins Panels  Goat      At   Stake Rope Reach
+    1 ann              -3      2  Alfie     b1   b2    1.5  no grass, a bed!
+                                  Bramble   a12  b11   1.5  no grass, a bed!
+    2 bob               0      3  Clover    e2   e2    1.5  no grass
+                                  Dumpling  e11  e11   1.5  no grass
+    """)
+}
+
+test "each refusal of a move says what's in the way" {
+  var game = game_with(2, [("c2", :grass(1)), ("a1", :flowers), ("f5", :shed)])
+  game.garden.set_rope(:clover, 4)
+  _ = game.garden.feed(:clover)  // It walks from e2 to c2.
+  (move, reason) = each(
+    (Move.rope(:alfie, 3), "that's how it is already. To do nothing, pass."),
+    (Move.stake(:alfie, square("b7")), "a stake moves at most 4 columns and 4 rows."),
+    (Move.stake(:alfie, square("a1")), "a1 isn't lawn."),
+    (Move.fence(square("e5"), :across), "f5 isn't lawn."),
+    (Move.fence(square("l5"), :across), "the panel would stick out of the garden."),
+    (Move.fence(square("c1"), :down), "there's a goat at c2."),
+    (Move.fence(square("d1"), :down), "that would leave Clover beyond the rope's reach."),
+  )
+  expect report.refusal(() => { _ = game.play(0, move) }) == reason
+}
+
 test "a service that has left still takes a patch's pay from one that trimmed less, but can't win" {
   var game = game_with(
     3,

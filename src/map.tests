@@ -1,3 +1,6 @@
+import ./layout
+import ./yard
+
 fn square(name: Str) -> Square { grid.parse(name) else panic("not a square") }
 
 // Alfie's rope bends under a fence and reaches a bed, and Clover's reach overlaps it.
@@ -49,4 +52,29 @@ test "one goat's map shows the rope that each square takes" {
      4 !2.5    2  2.5     .    .    .     .    .    .     .    .    .
      5    .    3    .     .    .    .     .    .    .     .    .    .
     """
+}
+
+test "an eaten bed is still marked in a goat's reach, and paid stubble is nobody's" {
+  var covers: lawn.Covers = [:paid_stubble; grid.square_count]
+  for name in ["a1", "f1"] { covers[square(name)] = :stalks }
+  var garden = Garden(covers)
+  garden.bring(:alfie, square("b2"))
+  expect overview(garden).lines()[1]
+    == " 1  o  _  _   _  _  o   _  _  _   _  _  _      1 ! a a  . . o  . . .  . . ."
+}
+
+test "the overview marks just the squares that goats reach" (seed: u64, length: rope.Length) {
+  var garden = layout.new_garden(seed, 4)
+  for goat in Goat.all {
+    if length != yard.first_rope { garden.set_rope(goat, length) }
+  }
+
+  reaches = Goat.all.map(goat => garden.yard.reach(goat))
+  rows = overview(garden).lines()[1..].filter(line => not line.is_empty())
+  for y, row in rows {
+    for x, mark in row[48..].words().list() {
+      is_reached = reaches.any(reach => reach[12 * y + x] is not none)
+      expect is_reached == not [".", "*", "#"].has(mark)
+    }
+  }
 }

@@ -22,6 +22,21 @@ test "a turn is told as its move, its meals and its payouts" {
     """
 }
 
+test action {
+  :stake(:fig, 14)    => "moves Fig's stake to c2"
+  :fence(14, :across) => "puts a fence panel across from c2"
+  :fence(14, :down)   => "puts a fence panel down from c2"
+}
+
+test "every payout of a turn is told" {
+  payouts = [Payout { patch: 0, shares: [0, 0, 0, 2] }, Payout { patch: 15, shares: [4, 0, 0, 0] }]
+  expect turn(Game(1, names), 3, :pass, Outcome { meals: [], payouts }) == """
+    di passes.
+      The patch around b2 is neatly finished: di +2.
+      The patch around k11 is neatly finished: ann +4.
+    """
+}
+
 test "a tie between the longest names fits 80 columns" {
   long_names = List.filled_by(4, i => "elevenchars{i}")
   payout = Payout { patch: 15, shares: each([30, 0, 30, 0], [10, 10, 10, 10]) }
