@@ -23,6 +23,17 @@ test "a move that just beats the referee isn't followed by a timeout" {
   expect state.matches.at(1).game.turn == 1
 }
 
+test "a game that ends just before the referee gets to it is left alone" {
+  var state = Lobby {}, tx = Tx.for_test()
+  expect state.arrive("ann") and state.arrive("bob")
+  state.open_game(edit tx, "ann", 2)
+  state.join(edit tx, "bob", 1)
+  state.leave(edit tx, "bob")
+  _ = state.take_outbox("ann")
+  state.time_out(edit tx, 1, Clock.monotonic() + turn_time)
+  expect not state.has_output("ann")
+}
+
 test "a long list of games is cut short" {
   var state = Lobby {}, tx = Tx.for_test()
   for i in 0..25 {
@@ -31,6 +42,17 @@ test "a long list of games is cut short" {
   }
 
   expect state.list_games().ends_with("Game 20 has p19, and needs 1 more.\nAnd 5 more.")
+}
+
+test "the oldest games are listed first, whichever have gone" {
+  var state = Lobby {}, tx = Tx.for_test()
+  for name in ["ann", "bob", "cy"] {
+    expect state.arrive(name)
+    state.open_game(edit tx, name, 2)
+  }
+
+  state.leave(edit tx, "ann")
+  expect state.list_games() == "Game 2 has bob, and needs 1 more.\nGame 3 has cy, and needs 1 more."
 }
 
 test "whatever players do, they have one place each, and leave nothing behind" (seed: u64) {

@@ -63,6 +63,31 @@ test "an endless line ends the connection" with scenarios {
   })
 }
 
+test "a line may have 256 bytes, and no more" with scenarios {
+  with_server(() => {
+    arrive("ann")
+    expect send("ann", "games".pad_end(256) + "\n").starts_with("No game is waiting")
+    expect send("ann", "games".pad_end(257) + "\n") == "That line is too long. Goodbye.\n"
+  })
+}
+
+test "silence ends a connection after a minute at the name prompt, or an hour later on"
+    with scenarios {
+  with_server(() => {
+    goodbye = "You've been silent for too long. Goodbye.\n"
+    arrive("ann")
+    _ = receive("visitor")
+    wait(55s)
+    expect receive("visitor") == ""
+    wait(10s)
+    expect receive("visitor") == goodbye
+    wait(58m)
+    expect receive("ann") == ""
+    wait(2m)
+    expect receive("ann") == goodbye
+  })
+}
+
 test "a shutdown tells idle players, and doesn't wait for them" with scenarios {
   with_server(() => {
     arrive("ann")
@@ -234,6 +259,38 @@ test "three missed turns in a row lose the seat, and a move starts the count aga
     wait(121s)
     expect receive("ann").ends_with("You've missed 3 turns in a row, and lost your seat.\n")
     expect receive("bob").contains("bob wins!")
+  })
+}
+
+test "each player's missed turns are their own, and looking around doesn't clear them"
+    with scenarios {
+  with_server(() => {
+    start_game(["ann", "bob", "cy"])
+    for round in 1..=3 {
+      expect send("ann", "pass\n").ends_with("Round {round} of 16. Waiting for bob.\n")
+      _ = send("bob", "board\ntry pass\nreach c\n")
+      wait(121s)
+      expect receive("bob").contains("lost your seat") == (round == 3)
+      if round == 1 { _ = send("cy", "pass\n") } else { wait(121s) }
+      _ = receive("ann")
+    }
+
+    expect not receive("cy").contains("lost your seat")
+    expect send("ann", "pass\n").ends_with("Round 4 of 16. Waiting for cy.\n")
+  })
+}
+
+test "games have gardens of their own, and those that stall together move on together"
+    with scenarios {
+  with_server(() => {
+    for i in 0..12 { arrive("p{i}") }
+    for id in 1..=6 { _ = send("p{id + 5}", "new 2\n") }
+    openings = tasks.map_index(6, i => send("p{i}", "join {i + 1}\n"))
+    gardens = openings.map(text => text.lines().filter(line => line.contains(" . ")).join("\n"))
+    expect Set.of(gardens).size == 6
+    wait(120s)
+    news = tasks.map_index(6, i => receive("p{i}"))
+    for i, text in news { expect text.starts_with("p{i + 6} ran out of time.") }
   })
 }
 
