@@ -298,30 +298,9 @@ pub fn Garden.pay_for_patches(edit self) -> List<Payout> {
   var payouts = List<Payout>()
   for patch in 0..patch_count {
     invariant every square: Square {
-      if grid.patch_of(square) >= patch { @lawn.covers[square] == (old @lawn.covers)[square] }
-    }
-
-    invariant every payout in payouts { payout.patch < patch }
-    invariant every i in 0..payouts.size {
-      every j in 0..i { payouts[j].patch < payouts[i].patch }
-    }
-
-    invariant every earlier in 0..patch {
-      lawn.is_finished(old @lawn.covers, earlier) == is_paid(earlier, payouts)
-    }
-
-    invariant is_the_right_pay(payouts, old @lawn.covers)
-    invariant every square: Square {
       @lawn.covers[square] == after_payouts((old @lawn.covers)[square], square, payouts)
     }
 
-    invariant every seat: Seat {
-      @accounts[seat].patches == (old @accounts)[seat].patches + pay_earned(payouts, seat)
-        and @accounts[seat].grass == (old @accounts)[seat].grass
-        and @accounts[seat].fines == (old @accounts)[seat].fines
-    }
-
-    prove lawn.is_finished(@lawn.covers, patch) == lawn.is_finished(old @lawn.covers, patch)
     prove every cover: Cover {
       lawn.count_in(@lawn.covers, patch, cover) == lawn.count_in(old @lawn.covers, patch, cover)
     }

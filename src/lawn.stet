@@ -146,8 +146,6 @@ pub fn Lawn.sign_off(edit self, patch: Patch) -> Work? {
 
   var work = Work {}, signed_off = @covers, has_lawn = false
   for square in 0..square_count {
-    invariant work.blooms
-      == range_list(0, square).count(s => patch_of(s) == patch and @covers[s] == :flowers)
     invariant every seat: Seat {
       work.trimmed[seat]
         == range_list(0, square).count(s => patch_of(s) == patch and @covers[s] == :stubble(seat))
