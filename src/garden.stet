@@ -166,6 +166,8 @@ pub fn Garden.graze(edit self, first: Seat) -> List<Meal> {
   for place, goat in line {
     invariant every goat: Goat { @yard.rig(goat) == (old @yard).rig(goat) }
     invariant @yard.blocked == (old @yard).blocked
+
+    // Whoever has eaten is ahead of all those who are still in line.
     invariant every meal in meals {
       every later in place..line.size { is_ahead(meal.goat, line[later], first) }
     }
@@ -180,6 +182,8 @@ pub fn Garden.graze(edit self, first: Seat) -> List<Meal> {
 
     invariant is_in_order(meals, first)
     invariant @lawn.covers == after_meals(old @lawn.covers, meals)
+
+    // An eaten square is bare and any other is untouched, so the next mouthful is a new one.
     invariant every meal in meals { @lawn.covers[meal.square] is :stubble(_) | :stalks }
     invariant every square: Square {
       @lawn.covers[square] == (old @lawn.covers)[square]
