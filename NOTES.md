@@ -11,6 +11,8 @@ SPEC.md is a short brief. These readings of it shape the game most, and the owne
 - **Does a fence stand on squares or between them?** Here it stands on two squares of lawn.
 - **Does anything have to outlast the server?** Here nothing does: there are no accounts, and a
   restart ends the games.
+- **Who is paid for a patch that was mostly trimmed by a service that has left?** Here that service
+  still is, so the rival who finishes the patch gets nothing for it.
 
 ## Rules that must always hold
 1. My goat reaches a square if, and only if, the shortest path from its stake around the sheds and
@@ -21,6 +23,11 @@ SPEC.md is a short brief. These readings of it shape the game most, and the owne
 5. A patch is paid for only when it's finished, and the same work is never paid for twice.
 6. Only I can play my turn or handle my goats, and a move that's refused costs me nothing.
 7. A rival who goes silent, stops reading or drops out can't hold up my game for long.
+8. A lawful move on my turn is accepted, and does just what it says.
+9. After every turn, each goat that has food in reach eats, and each finished patch is paid for.
+   My coins change by just the meals and payouts that I'm told of.
+10. A rival's leaving doesn't touch my goats or my coins.
+11. Of those who stay to the end, whoever has the most coins wins.
 
 ## Other rules
 The game's own rules, as the `rules` command gives them, are in src/rulebook.stet. Besides those:

@@ -34,27 +34,52 @@ all trimmed pays 2 a square, and 8 for each bed in bloom, to whoever trimmed the
 grows back after 12 turns. The most coins after 48 turns wins.
 
 ## What's proved
-- A goat reaches a square exactly when the shortest path from its stake, around the sheds and
-  fences, fits its rope (src/rope.stet).
-- No goat is ever beyond its own rope's reach. A fence panel that would strand one is refused, and
-  no goat is moved to make room (src/yard.stet).
-- When a goat feeds, it eats within its reach: flowers if it can reach any, and otherwise the
-  tallest grass (src/garden.stet).
-- A mouthful is gone once it's eaten, and goes on its owner's account once and on nobody else's.
-  Apart from regrowth and fencing, the grass that's standing plus the grass that's been credited
-  never changes (src/garden.stet).
-- A patch is paid for only if it's finished, and signing it off uses up the stubble that finished
-  it. Given who trimmed how much, only those who did the most are paid, and never more in all than
-  the patch is worth (src/lawn.stet, src/pay.stet).
-- A move is accepted only from the seat whose turn it is, and never changes a rival's stake or
-  rope. One that's refused changes nothing in the game (src/game.stet).
+`Game.play` (src/game.stet) plays a whole turn, and most of these are claims on it.
+
+- **Reach.** A goat reaches a square exactly when the shortest path from its stake, around the sheds
+  and fences, fits its rope (src/rope.stet).
+- **Tethers.** No goat is ever beyond its own rope's reach. A fence panel that would strand one is
+  refused, and no goat is moved to make room (src/yard.stet).
+- **Moves.** A move is accepted exactly when it's lawful, it's that seat's turn and the game isn't
+  over. It changes just the stake, rope or two squares that it names, and never a rival's stake or
+  rope. A fence takes one panel. A move that's refused changes nothing in the game.
+- **Meals.** After every turn each goat eats once, the mover's first, unless nothing is left in its
+  reach. It eats flowers if it can reach any, and otherwise the tallest grass. Each mouthful that's
+  reported was there, is gone, and went to one goat.
+- **Patches.** Every patch that's finished once the goats have eaten is paid for that turn, and no
+  other is. Its exact price goes to whoever trimmed the most, or is shared on a tie, and the stubble
+  that finished it is used up.
+- **Accounts and lawn.** A turn changes each account by just the meals and payouts that it reports.
+  It changes the lawn by just those, the move's fence and one turn's regrowth.
+- **Turns.** The turn goes to the next service that's still playing, and never rests with one that
+  has left. The game is over just when its rounds are played or one service is left.
+- **Leaving.** A service that leaves takes its own goats home. Its rivals' goats and panels,
+  everyone's coins, the lawn and the fences stay as they were.
+- **Winning.** The winners are just those still playing who have the most coins, counting grass,
+  patches and fines.
+- **The server.** A command can play only the move that it gives, from the seat that the lobby has
+  down for its player. The only other move is the referee's pass, after the turn's deadline. The
+  news of a move is written from the meals and payouts that it returned (src/playing.stet).
+
+## Where the proofs stop
+- They take as given the numbering of squares and patches, who owns each goat, and the constants,
+  such as the prices, the fine and the 12 turns of regrowth. The books below have their own.
+- They're about calls that return. Checking and making a move is proved never to panic or hang, but
+  the rest of a turn, and of the server, is only tested for that. Indexes and sums that aren't
+  proved safe are checked at run time. So are the rules that only a service that's playing tries a
+  move, and that nobody leaves a game that's over.
+- They don't cover the words of the news, or its delivery.
 
 ## What's only tested
-- The numbering of squares and patches, which the proofs take as given. Reach is also compared with
-  a search of every path, which has its own coordinates.
-- That each goat feeds once a turn, ties between squares, the pace of regrowth, the counting of a
-  patch's work and its exact price. The accounts of random games are compared with separate books.
-- The garden's layout, the limits on stakes and panels, the order of turns and who wins.
-- The maps, messages and commands, and that a connection plays only its own seat.
-- Joining, leaving, timeouts and players who act at once, on a simulated network.
-  test/many_games.py plays fifty games at once on the built server.
+- Which of equally good squares a goat eats.
+- How a game starts: the garden's layout, the first stakes and ropes, the panels and empty accounts.
+- The maps, messages and commands, including the reason that's given for a refusal.
+- That the lobby seats each connection rightly, applies its moves to its own game, and passes a
+  lawful move on.
+- Joining, leaving, the clocks and players who act at once, on a simulated network. So it's only
+  tested that a silent rival can't hold up a game.
+
+src/books.tests plays random games, with and without services that leave, beside separate books
+that are kept from the opening layout and the moves alone. They have to agree on which moves are
+refused, and on every meal, payout, square and leader. Reach is compared with a search of every
+path, and test/many_games.py plays fifty games at once on the built server.
