@@ -280,6 +280,19 @@ test "each player's missed turns are their own, and looking around doesn't clear
   })
 }
 
+test "a player who has waited most of an hour for a rival gets a whole first turn" with scenarios {
+  with_server(() => {
+    arrive("ann")
+    _ = send("ann", "new 2\n")
+    wait(59m + 30s)
+    arrive("bob")
+    _ = send("bob", "join 1\n")
+    expect receive("ann").ends_with("Your turn: stake, rope, fence or pass.\n")
+    wait(100s)
+    expect send("ann", "pass\n").starts_with("ann passes.")
+  })
+}
+
 test "games have gardens of their own, and those that stall together move on together"
     with scenarios {
   with_server(() => {
