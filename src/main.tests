@@ -293,6 +293,33 @@ test "a player who has waited most of an hour for a rival gets a whole first tur
   })
 }
 
+test "silence costs a seat just at the third missed turn, however long it has lasted"
+    with scenarios {
+  set_time_limit(120s)
+  silent = ["ann", "bob", "cy"][..each(1, 3)]
+  waited = each(0s, 45m, 59m + 30s)
+  half_typed = each("", "rope a")
+  with_server(() => {
+    for seat, name in silent {
+      arrive(name)
+      _ = send(name, (if seat == 0 { "new {silent.size + 1}\n" } else { "join 1\n" }) + half_typed)
+    }
+
+    wait(waited)
+    arrive("di")
+    _ = send("di", "join 1\n")
+    for round in 1..=3 {
+      for name in silent {
+        wait(121s)
+        expect receive("di").contains("{name} has left") == (round == 3)
+        expect receive(name).contains("and lost your seat.") == (round == 3)
+      }
+
+      if round < 3 { expect send("di", "pass\n").starts_with("di passes.") }
+    }
+  })
+}
+
 test "games have gardens of their own, and those that stall together move on together"
     with scenarios {
   with_server(() => {
