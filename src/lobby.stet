@@ -78,6 +78,8 @@ pub fn Lobby.dismiss(edit self, edit tx: Tx, name: Str) {
   @players.at_to_edit(name).outbox.is_last = true
 }
 
+pub fn Lobby.is_playing(self, name: Str) -> Bool { @players.at(name).place is :playing(_, _) }
+
 pub fn Lobby.has_output(self, name: Str) -> Bool { not @players.at(name).outbox.text.is_empty() }
 
 pub fn Lobby.take_outbox(edit self, name: Str) -> Outbox {

@@ -320,6 +320,21 @@ test "silence costs a seat just at the third missed turn, however long it has la
   })
 }
 
+test "an hour of silence ends a connection while it waits for rivals, or after its game"
+    with scenarios {
+  with_server(() => {
+    start_game(["ann", "bob"])
+    _ = send("bob", "leave\nnew 2\n")
+    expect receive("ann").contains("ann wins!")
+    wait(59m)
+    for name in ["ann", "bob"] { expect receive(name) == "" }
+    wait(2m)
+    for name in ["ann", "bob"] {
+      expect receive(name) == "You've been silent for too long. Goodbye.\n"
+    }
+  })
+}
+
 test "games have gardens of their own, and those that stall together move on together"
     with scenarios {
   with_server(() => {

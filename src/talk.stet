@@ -8,6 +8,7 @@ import ./lobby { Lobby, Name, Shared }
 import ./rulebook
 
 const max_line_size = 256
+const max_silence = 1h  // A player may wait a long time for rivals.
 
 pub const options: listener.Options = listener.Options {
   files_per_connection: 0,
@@ -26,7 +27,6 @@ fn depart(name: Str) {
 pub fn handle_connection(edit connection: listener.Connection) {
   presence = greet(edit connection) else return connection.send("Goodbye.\n")
   name = presence.name
-  connection.idle_timeout = 1h  // A player may wait a long time for rivals.
   connection.send("Hello, {name}. Type games to find a game, new 2 to open one, rules or help.\n")
 
   loop {
@@ -34,6 +34,9 @@ pub fn handle_connection(edit connection: listener.Connection) {
     connection.send(outbox.text)
     if outbox.is_last { return }
 
+    // In a game, it's the referee who deals with silence, a turn at a time.
+    is_playing = shared_state.read(Shared, state => state.is_playing(name))
+    connection.idle_timeout = if is_playing { forever } else { max_silence }
     connection.mark_idle()
     line = connection.read_line_or(
       max_line_size,
