@@ -360,3 +360,16 @@ test "a player who stops reading holds nobody up" with scenarios {
     expect news.contains("cy has left") and news.contains("Round 2 of 16. Your turn")
   })
 }
+
+test "a shutdown doesn't hand the game to a player whose line is still arriving" with scenarios {
+  with_server(() => {
+    start_game(["ann", "bob"])
+    _ = send("bob", "rope c")
+    _ = tasks.all(send_sigterm, () => {
+      wait(1s)
+      expect send("ann", "pass\n").starts_with("ann passes.")
+    })
+
+    expect receive("bob").ends_with("fence or pass.\nThe server is shutting down. Goodbye.\n")
+  })
+}
