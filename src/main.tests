@@ -373,3 +373,28 @@ test "a shutdown doesn't hand the game to a player whose line is still arriving"
     expect receive("bob").ends_with("fence or pass.\nThe server is shutting down. Goodbye.\n")
   })
 }
+
+test "whatever its players are doing, a shutdown ends a game with no leaver and no winner"
+    with scenarios {
+  set_time_limit(120s)
+  names = ["ann", "bob", "cy"][..each(2, 3)]
+
+  // What each of the first two sends before the signal, and what they send after it.
+  habits = [("", ""), ("rope", ""), ("pa", "ss\n"), ("", "pass\n"), ("", "board\ntry pass\n")]
+  lines = [habits[each(0..habits.size)], habits[each(0..habits.size)]]
+  with_server(() => {
+    start_game(names)
+    _ = send("visitor", "d")  // An unfinished line keeps the server up for a few seconds.
+    for i, (before, _) in lines { _ = send(names[i], before) }
+    (_, replies) = tasks.all(send_sigterm, () => {
+      wait(500ms)
+      tasks.map_index(names.size, i => send(names[i], lines.get(i)?.1 else ""))
+    })
+
+    for i, reply in replies {
+      heard = reply + receive(names[i])
+      expect heard.lines().filter(line => line.contains("has left") or line.contains(" win")) == []
+      expect heard.ends_with("The server is shutting down. Goodbye.\n")
+    }
+  })
+}
