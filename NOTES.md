@@ -51,6 +51,7 @@ The game's own rules, as the `rules` command gives them, are in src/rulebook.ste
 - Leaving or disconnecting gives up the seat for good. That service's goats go, its fences and
   stubble stay, and it can't win, though it can still take a patch's pay from those who trimmed
   less. The others keep the same number of rounds, and the last one left wins.
+- A shutdown ends each game with no result. The players are only told that it's shutting down.
 - A connection ends at a line of over 256 bytes, after a minute of not reading, or once 256 KB is
   waiting to be sent to it. It also ends after a minute of silence at the name prompt or an hour
   later on, but never for silence while its player is in a game that has begun.

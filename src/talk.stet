@@ -21,6 +21,8 @@ pub const options: listener.Options = listener.Options {
 unique type Presence { name: Text } cleanup depart(name)
 
 fn depart(name: Str) {
+  // A shutdown ends the connections one by one, and that mustn't leave the last player the winner.
+  if listener.is_draining() { return }
   shared_state.change(Shared, (state, tx) => state.depart(edit tx, name))
 }
 
