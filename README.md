@@ -57,9 +57,12 @@ grows back after 12 turns. The most coins after 48 turns wins.
   everyone's coins, the lawn and the fences stay as they were.
 - **Winning.** The winners are just those still playing who have the most coins, counting grass,
   patches and fines.
-- **The server.** A command can play only the move that it gives, from the seat that the lobby has
-  down for its player. The only other move is the referee's pass, after the turn's deadline. The
-  news of a move is written from the meals and payouts that it returned (src/playing.stet).
+- **The server.** A command can play only the move that it gives, in the game and from the seat that
+  the lobby has down for its player. The only other move is the referee's pass, for the player whose
+  deadline has gone by. The news of a move is written from the meals and payouts that it returned
+  (src/playing.stet).
+- **Seats.** A player who leaves or disconnects gives up no seat but their own. The only other way
+  to lose one is to the referee, by missing a deadline with two missed turns already counted.
 
 ## Where the proofs stop
 - They take as given the numbering of squares and patches, who owns each goat, and the constants,
@@ -68,16 +71,18 @@ grows back after 12 turns. The most coins after 48 turns wins.
   the rest of a turn, and of the server, is only tested for that. Indexes and sums that aren't
   proved safe are checked at run time. So are the rules that only a service that's playing tries a
   move, and that nobody leaves a game that's over.
+- They take as given the deadlines, the counts of missed turns and the time that the referee reads.
+  They don't say when the server ends a connection, which gives up its seat.
 - They don't cover the words of the news, or its delivery.
 
 ## What's only tested
 - Which of equally good squares a goat eats.
 - How a game starts: the garden's layout, the first stakes and ropes, the panels and empty accounts.
 - The maps, messages and commands, including the reason that's given for a refusal.
-- That the lobby seats each connection rightly, applies its moves to its own game, and passes a
-  lawful move on.
-- Joining, leaving, the clocks and players who act at once, on a simulated network. So it's only
-  tested that a silent rival can't hold up a game.
+- That the lobby seats each connection rightly, passes a lawful move on, and keeps what came of it.
+- Joining, leaving, the clocks, shutting down and players who act at once, on a simulated network.
+  So it's only tested that a silent rival can't hold up a game, that silence costs a seat no sooner
+  than the third missed turn, and that a shutdown names no winner.
 
 src/books.tests plays random games, with and without services that leave, beside separate books
 that are kept from the opening layout and the moves alone. They have to agree on which moves are

@@ -58,6 +58,11 @@ pub fn Lobby.arrive(edit self, name: Name) -> Bool {
 
 // It's safe to repeat this, as an interrupted cleanup does.
 pub fn Lobby.depart(edit self, edit tx: Tx, name: Str) {
+  // A player gives up only their own seat.
+  claim before Lobby.withdraw(_, _, id, seat) {
+    (old @players).get(name)?.place == :playing(id, seat)
+  }
+
   player = @players.get(name) else return
   @vacate(edit tx, name, player.place)
   @players.remove(name)

@@ -15,6 +15,15 @@ import ./talk
 claim never uses game.Game.play except [lobby.Lobby.play]
 claim never uses lobby.Lobby.play except [lobby.Lobby.act, lobby.Lobby.time_out]
 
+// Likewise, a seat is lost only by leaving, by disconnecting or to the referee.
+claim never uses game.Game.withdraw except [lobby.Lobby.withdraw]
+
+claim never uses lobby.Lobby.withdraw except [
+  lobby.Lobby.leave,
+  lobby.Lobby.depart,
+  lobby.Lobby.time_out,
+]
+
 // Serves Goats on Tethers, a territory game for two to four players.
 data Options is cli.Cli {
   listen: net.Address,  // where players connect

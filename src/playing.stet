@@ -47,9 +47,12 @@ pub fn Lobby.act(edit self, edit tx: Tx, name: Str, action: Action) fails Refuse
 }
 
 fn Lobby.play(edit self, edit tx: Tx, id: Int, seat: Seat, move: Move) {
-  // The move is played once, and the news is written from what came of it.
+  // The move is played once, in that game, and the news is written from what came of it.
   claim Game.play.calls.size == 1
-  claim before Game.play(_, mover, made) { mover == seat and made == move }
+  claim before Game.play(played, mover, made) {
+    (old @matches).get(id)?.game == played and mover == seat and made == move
+  }
+
   claim before report.turn(_, mover, made, told) {
     mover == seat and made == move and last Game.play returned outcome and told == outcome
   }
@@ -73,9 +76,17 @@ pub fn Lobby.overdue_games(self, now: MonotonicTime) -> List<Int> {
 
 // Passes for a player whose time is up, unless the game has moved on since it was found overdue.
 pub fn Lobby.time_out(edit self, edit tx: Tx, id: Int, now: MonotonicTime) {
-  // The referee only ever passes, and only once the turn's time is up.
-  claim before Lobby.play(_, _, game_id, _, move) {
-    game_id == id and move is :pass and (old @matches).get(id) is some(was) and was.deadline <= now
+  // The referee only ever passes, and only for the player whose time is up.
+  claim before Lobby.play(_, _, game_id, seat, move) {
+    game_id == id and move is :pass and (old self).is_late(id, seat, now)
+  }
+
+  // It takes only that player's seat, and only if this turn is the last that they may miss.
+  claim before Lobby.withdraw(_, _, game_id, seat) {
+    game_id == id
+      and (old self).is_late(id, seat, now)
+      and (old @matches).get(id) is some(was)
+      and was.missed_turns[seat] >= max_missed_turns - 1
   }
 
   edit under_way = @matches.get_to_edit(id) else return
@@ -95,7 +106,15 @@ pub fn Lobby.time_out(edit self, edit tx: Tx, id: Int, now: MonotonicTime) {
   }
 }
 
+spec fn Lobby.is_late(self, id: Int, seat: Seat, now: MonotonicTime) -> Bool {
+  @matches.get(id) is some(under_way) and under_way.game.turn == seat and under_way.deadline <= now
+}
+
 fn Lobby.withdraw(edit self, edit tx: Tx, id: Int, seat: Seat) {
+  claim before Game.withdraw(left, leaver) {
+    (old @matches).get(id)?.game == left and leaver == seat
+  }
+
   edit game = @matches.at_to_edit(id).game
   was_their_turn = game.turn == seat
   game.withdraw(seat)

@@ -47,6 +47,11 @@ pub fn Lobby.join(edit self, edit tx: Tx, name: Str, id: Int) fails Refused {
 }
 
 pub fn Lobby.leave(edit self, edit tx: Tx, name: Str) fails Refused {
+  // A player gives up only their own seat.
+  claim before Lobby.withdraw(_, _, id, seat) {
+    (old @players).get(name)?.place == :playing(id, seat)
+  }
+
   place = @players.at(name).place
   if place is :hall { fail Refused { reason: "you aren't in a game." } }
   @vacate(edit tx, name, place)
