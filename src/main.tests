@@ -203,6 +203,14 @@ test "trying a move and looking at a reach change nothing" with scenarios {
   })
 }
 
+test "the board tells only the player who has the turn that it's theirs" with scenarios {
+  with_server(() => {
+    start_game(["ann", "bob"])
+    expect send("ann", "board\n").ends_with("Your turn: stake, rope, fence or pass.\n")
+    expect send("bob", "board\n").ends_with("Waiting for ann.\n")
+  })
+}
+
 test "moves that arrive at once are played in turn, or refused" with scenarios {
   with_server(() => {
     names = ["ann", "bob", "cy"]
