@@ -12,7 +12,10 @@ SPEC.md is a short brief. These readings of it shape the game most, and the owne
 - **Does anything have to outlast the server?** Here nothing does: there are no accounts, and a
   restart ends the games.
 - **Who is paid for a patch that was mostly trimmed by a service that has left?** Here that service
-  still is, so the rival who finishes the patch gets nothing for it.
+  still is, so the rival who finishes the patch gets nothing for it. It could go to whoever trimmed
+  the most of those still playing, but then a player could hand a friend a patch by leaving.
+- **Should a dropped connection lose the seat at once?** Here it does, even for the leader on the
+  last turn. The seat could be held for a while, but a player would need a password to claim it.
 
 ## Rules that must always hold
 1. My goat reaches a square if, and only if, the shortest path from its stake around the sheds and
@@ -27,7 +30,8 @@ SPEC.md is a short brief. These readings of it shape the game most, and the owne
 9. After every turn, each goat that has food in reach eats, and each finished patch is paid for.
    My coins change by just the meals and payouts that I'm told of.
 10. A rival's leaving doesn't touch my goats or my coins.
-11. Of those who stay to the end, whoever has the most coins wins.
+11. Of those who stay to the end, whoever has the most coins wins. A shutdown makes nobody a winner.
+12. Silence costs me my seat only at my third missed turn in a row, however long I waited for rivals.
 
 ## Other rules
 The game's own rules, as the `rules` command gives them, are in src/rulebook.stet. Besides those:
@@ -43,7 +47,7 @@ The game's own rules, as the `rules` command gives them, are in src/rulebook.ste
 - A stake can be carried over a shed or a fence, so no goat is penned in for good.
 - Stakes and panels go only on lawn, and not on a bed, even an eaten one. A panel can't cover a
   stake or a goat. Covering a patch's last grass can finish it.
-- A move that would change nothing is refused.
+- A move that would change nothing is refused. Trying a fence shows the panels held before it.
 - Of equally good squares at the same distance, a goat eats the first in reading order.
 - An eaten bed doesn't stop its patch from being finished, but adds nothing to the price. The odd
   coins of a shared patch aren't paid. A total can be negative, and equal totals share the win.
