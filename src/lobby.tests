@@ -36,15 +36,18 @@ test "a game that ends just before the referee gets to it is left alone" {
 
 test "a long list of games is cut short" {
   var state = Lobby {}, tx = Tx.for_test()
-  for i in 0..25 {
+  count = each(20, 21, 25)
+  for i in 1..=count {
     expect state.arrive("p{i}")
     state.open_game(edit tx, "p{i}", 2)
   }
 
-  expect state.list_games().ends_with("Game 20 has p19, and needs 1 more.\nAnd 5 more.")
+  listed = List.filled_by(20, i => "Game {count - i} has p{count - i}, and needs 1 more.")
+  rest = if count == 20 { "" } else { "\nAnd {count - 20} more." }
+  expect state.list_games() == listed.join("\n") + rest
 }
 
-test "the oldest games are listed first, whichever have gone" {
+test "the newest games are listed first, whichever have gone" {
   var state = Lobby {}, tx = Tx.for_test()
   for name in ["ann", "bob", "cy"] {
     expect state.arrive(name)
@@ -52,7 +55,7 @@ test "the oldest games are listed first, whichever have gone" {
   }
 
   state.leave(edit tx, "ann")
-  expect state.list_games() == "Game 2 has bob, and needs 1 more.\nGame 3 has cy, and needs 1 more."
+  expect state.list_games() == "Game 3 has cy, and needs 1 more.\nGame 2 has bob, and needs 1 more."
 }
 
 test "whatever players do, they have one place each, and leave nothing behind" (seed: u64) {

@@ -135,6 +135,18 @@ test "a game is listed until it's full, and then it begins" with scenarios {
   })
 }
 
+test "idle games don't hide a new one" with scenarios {
+  with_server(() => {
+    for id in 1..=21 {
+      arrive("p{id}")
+      _ = send("p{id}", "new 2\n")
+    }
+
+    listed = List.filled_by(20, i => "Game {21 - i} has p{21 - i}, and needs 1 more.")
+    expect send("p1", "games\n") == "{listed.join("\n")}\nAnd 1 more.\n"
+  })
+}
+
 test "a game that everyone has left is gone" with scenarios {
   with_server(() => {
     for name in ["ann", "bob"] { arrive(name) }

@@ -6,7 +6,7 @@ const max_listed = 20
 data OpenGame { seat_count: SeatCount, names: List<Text> = [] }
 
 pub fn Lobby.list_games(self) -> Text {
-  ids = @open_games.keys().sorted()
+  ids = @open_games.keys().sorted().reversed()
   if ids.is_empty() {
     return "No game is waiting for players. Type new 2, new 3 or new 4."
   }
