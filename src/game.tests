@@ -121,6 +121,20 @@ test "the board shows each service's total, the panels that it has left, and whe
     """)
 }
 
+test "a tried fence shows the panels that would be left, down to the last" {
+  var game = game_with(2, [])
+  for i, at in ["j1", "k1", "l1"] {
+    tried = report.preview(game, 1, :fence(square(at), :down))
+    expect tried.contains("  3  Alfie") and tried.contains("  {2 - i}  Clover")
+    for move in [Move.pass, :rope(:clover, 4), :stake(:clover, square("f2"))] {
+      expect report.preview(game, 1, move).contains("  {3 - i}  Clover")
+    }
+
+    pass(edit game)
+    _ = game.play(1, :fence(square(at), :down))
+  }
+}
+
 test "each refusal of a move says what's in the way" {
   var game = game_with(2, [("c2", :grass(1)), ("a1", :flowers), ("f5", :shed)])
   game.garden.set_rope(:clover, 4)

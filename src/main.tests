@@ -215,6 +215,19 @@ test "trying a move and looking at a reach change nothing" with scenarios {
   })
 }
 
+test "a tried fence shows its cost, and doesn't pay it" with scenarios {
+  with_server(() => {
+    start_game(["ann", "bob"])
+
+    // The garden is random, so this looks for somewhere that a panel may go.
+    tries = List.filled_by(11, i => send("ann", "try fence a{i + 1} down\n"))
+    tried = tries.first_where(reply => not reply.starts_with("No: ")) else panic("no room")
+    expect tried.contains("  2  Alfie") and tried.contains("  3  Clover")
+    board = send("ann", "board\n")
+    expect board.contains("  3  Alfie") and board.contains("  3  Clover")
+  })
+}
+
 test "the board tells only the player who has the turn that it's theirs" with scenarios {
   with_server(() => {
     start_game(["ann", "bob"])

@@ -19,11 +19,13 @@ pub fn status(game: Game, viewer: Seat) -> Text {
 
 // How things would stand after a move, before the goats eat.
 pub fn preview(game: Game, seat: Seat, move: Move) -> Text {
-  "{picture(game, game.preview(seat, move))}\nThat was only a try. Nothing has changed."
+  fencer: Seat? = if move is :fence(_, _) { seat } else { none }
+  "{picture(game, game.preview(seat, move), fencer)}\nThat was only a try. Nothing has changed."
 }
 
-// The maps and the list of goats, for the game's own garden or a preview of it.
-pub fn picture(game: Game, garden: Garden) -> Text {
+// The maps and the list of goats, for the game's own garden or a preview of it. If the preview has
+// a new panel, `fencer` is the seat that it would come from.
+pub fn picture(game: Game, garden: Garden, fencer: Seat? = none) -> Text {
   var lines: List<Text> = [
     "",
     map.overview(garden),
@@ -33,7 +35,8 @@ pub fn picture(game: Game, garden: Garden) -> Text {
   for seat in game.seats() {
     service = game.services[seat]
     coins = "{garden.accounts[seat].total()}".pad_start(6)
-    heading = "{seat + 1} {service.name.pad_end(12)} {coins}      {service.panels}"
+    panels = if fencer == seat { service.panels - 1 } else { service.panels }
+    heading = "{seat + 1} {service.name.pad_end(12)} {coins}      {panels}"
     for i, goat in herd.owned_by(seat) {
       lines.push((if i == 0 { heading } else { "" }).pad_end(30) + goat_line(garden, goat))
     }
