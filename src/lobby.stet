@@ -20,7 +20,10 @@ pub shared port Shared = SharedState<Lobby>
 // Everyone sees a name, so it can't hold anything that could pass for the server's own words.
 pub type Name = Text where 1 <= it.size <= 12 and it.bytes.all(b => b is 'a'..='z' | '0'..='9')
 
-// What a player has yet to be sent. If `is_last` is set, their connection ends after that.
+// One connection, from when it has a name. An id is never used again, though a name may be.
+pub data Session { id: Int, name: Text }
+
+// What a connection has yet to be sent. If `is_last` is set, it ends after that.
 pub data Outbox { text: Text = "", is_last: Bool = false }
 
 // Why a command was refused, in words for the player.
@@ -28,65 +31,84 @@ pub data Refused { reason: Text }
 
 type Place = hall | waiting(id: Int) | playing(id: Int, seat: Seat)
 
-data Player { outbox: Outbox = Outbox {}, place: Place = :hall }
+data Player { session_id: Int, place: Place = :hall }
 
-// Every game here has a player in it, so the limit on connections bounds all three tables.
+// Every game here has a player in it, so the limit on connections bounds all the tables.
 pub type Lobby {
   players: Table<Text, Player> = Table(),
+  outboxes: Table<Int, Outbox> = Table(),  // by session id
   open_games: Table<Int, OpenGame> = Table(),
   matches: Table<Int, Match> = Table(),
   last_id: Int = 0,
+  last_session_id: Int = 0,
 }
 
 fn Lobby.visit_tables(edit self, edit visitor: Visitor) {
   @players.visit(edit visitor)
+  @outboxes.visit(edit visitor)
   @open_games.visit(edit visitor)
   @matches.visit(edit visitor)
 }
 
 pub fn new() -> SharedState<Lobby> { shared_state.new(Lobby {}, Lobby.visit_tables) }
 
-// The signal that a player's connection waits on.
-pub fn output_for(name: Str) -> tasks.Notify { output_added.derive_from_text(name) }
+// The signal that a connection waits on.
+pub fn output_for(session_id: Int) -> tasks.Notify { output_added.derive(session_id) }
 
-// Returns false if the name is taken.
-pub fn Lobby.arrive(edit self, name: Name) -> Bool {
-  if @players.has(name) { return false }
-  @players.put(name, Player {})
-  true
+// Returns none if the name is taken.
+pub fn Lobby.arrive(edit self, name: Name) -> Session? {
+  if @players.has(name) { return none }
+  session = @open_session(name)
+  @players.put(name, Player { session_id: session.id })
+  session
+}
+
+fn Lobby.open_session(edit self, name: Str) -> Session {
+  @last_session_id += 1
+  @outboxes.put(@last_session_id, Outbox {})
+  Session { id: @last_session_id, name }
+}
+
+// Whether this is the connection that speaks for its player.
+pub fn Lobby.is_current(self, session: Session) -> Bool {
+  @players.get(session.name) is some(player) and player.session_id == session.id
 }
 
 // It's safe to repeat this, as an interrupted cleanup does.
-pub fn Lobby.depart(edit self, edit tx: Tx, name: Str) {
+pub fn Lobby.depart(edit self, edit tx: Tx, session: Session) {
   // A player gives up only their own seat.
   claim before Lobby.withdraw(_, _, id, seat) {
-    (old @players).get(name)?.place == :playing(id, seat)
+    (old @players).get(session.name)?.place == :playing(id, seat)
   }
 
-  player = @players.get(name) else return
-  @vacate(edit tx, name, player.place)
-  @players.remove(name)
+  @outboxes.remove(session.id)
+  if not @is_current(session) { return }
+  @vacate(edit tx, session.name, @players.at(session.name).place)
+  @players.remove(session.name)
 }
 
 // Queues one or more lines for a player. `text` has no newline at its end.
 pub fn Lobby.tell(edit self, edit tx: Tx, name: Str, text: Str) {
-  edit outbox = @players.at_to_edit(name).outbox
+  session_id = @players.at(name).session_id
+  edit outbox = @outboxes.at_to_edit(session_id)
   if outbox.is_last { return }
   outbox.is_last = outbox.text.size + text.size >= max_outbox_size
   outbox.text.add(if outbox.is_last { "You fell too far behind. Goodbye.\n" } else { "{text}\n" })
-  tx.wake_all(output_for(name))
+  tx.wake_all(output_for(session_id))
 }
 
 // Ends a player's connection, once they've been sent what's waiting.
 pub fn Lobby.dismiss(edit self, edit tx: Tx, name: Str) {
   @tell(edit tx, name, "Goodbye.")
-  @players.at_to_edit(name).outbox.is_last = true
+  @outboxes.at_to_edit(@players.at(name).session_id).is_last = true
 }
 
 pub fn Lobby.is_playing(self, name: Str) -> Bool { @players.at(name).place is :playing(_, _) }
 
-pub fn Lobby.has_output(self, name: Str) -> Bool { not @players.at(name).outbox.text.is_empty() }
+pub fn Lobby.has_output(self, session: Session) -> Bool {
+  not @outboxes.at(session.id).text.is_empty()
+}
 
-pub fn Lobby.take_outbox(edit self, name: Str) -> Outbox {
-  replace(edit @players.at_to_edit(name).outbox, Outbox {})
+pub fn Lobby.take_outbox(edit self, session: Session) -> Outbox {
+  replace(edit @outboxes.at_to_edit(session.id), Outbox {})
 }

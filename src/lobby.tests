@@ -1,19 +1,39 @@
 import random
 
+fn Lobby.admit(edit self, name: Name) -> Session { @arrive(name) else panic("the name is taken") }
+
+fn Lobby.session_of(self, name: Str) -> Session {
+  Session { id: @players.at(name).session_id, name }
+}
+
+fn lobby_with_game(names: [Str]) -> Lobby {
+  var state = Lobby {}, tx = Tx.for_test()
+  for name in names { _ = state.admit(name) }
+  state.open_game(edit tx, names[0], names.size)
+  for name in names[1..] { state.join(edit tx, name, 1) }
+  state
+}
+
+test "a cleanup that's repeated leaves a namesake alone" {
+  var state = Lobby {}, tx = Tx.for_test()
+  first = state.admit("ann")
+  state.depart(edit tx, first)
+  second = state.admit("ann")
+  state.depart(edit tx, first)
+  expect state.is_current(second) and not state.is_current(first)
+}
+
 test "an outbox that overflows ends with a goodbye, and grows no more" {
   var state = Lobby {}, tx = Tx.for_test()
-  expect state.arrive("ann")
+  ann = state.admit("ann")
   for _ in 0..300 { state.tell(edit tx, "ann", "x".repeat(1023)) }
-  outbox = state.take_outbox("ann")
+  outbox = state.take_outbox(ann)
   expect outbox.is_last and outbox.text.ends_with("x\nYou fell too far behind. Goodbye.\n")
   expect outbox.text.size < max_outbox_size + 100
 }
 
 test "a move that just beats the referee isn't followed by a timeout" {
-  var state = Lobby {}, tx = Tx.for_test()
-  expect state.arrive("ann") and state.arrive("bob")
-  state.open_game(edit tx, "ann", 2)
-  state.join(edit tx, "bob", 1)
+  var state = lobby_with_game(["ann", "bob"]), tx = Tx.for_test()
   _ = tasks.sleep(turn_time)
   now = Clock.monotonic()
   expect state.overdue_games(now) == [1]
@@ -24,21 +44,19 @@ test "a move that just beats the referee isn't followed by a timeout" {
 }
 
 test "a game that ends just before the referee gets to it is left alone" {
-  var state = Lobby {}, tx = Tx.for_test()
-  expect state.arrive("ann") and state.arrive("bob")
-  state.open_game(edit tx, "ann", 2)
-  state.join(edit tx, "bob", 1)
+  var state = lobby_with_game(["ann", "bob"]), tx = Tx.for_test()
+  ann = state.session_of("ann")
   state.leave(edit tx, "bob")
-  _ = state.take_outbox("ann")
+  _ = state.take_outbox(ann)
   state.time_out(edit tx, 1, Clock.monotonic() + turn_time)
-  expect not state.has_output("ann")
+  expect not state.has_output(ann)
 }
 
 test "a long list of games is cut short" {
   var state = Lobby {}, tx = Tx.for_test()
   count = each(20, 21, 25)
   for i in 1..=count {
-    expect state.arrive("p{i}")
+    _ = state.admit("p{i}")
     state.open_game(edit tx, "p{i}", 2)
   }
 
@@ -50,7 +68,7 @@ test "a long list of games is cut short" {
 test "the newest games are listed first, whichever have gone" {
   var state = Lobby {}, tx = Tx.for_test()
   for name in ["ann", "bob", "cy"] {
-    expect state.arrive(name)
+    _ = state.admit(name)
     state.open_game(edit tx, name, 2)
   }
 
@@ -69,7 +87,7 @@ test "whatever players do, they have one place each, and leave nothing behind" (
         0 => draft.open_game(edit tx, name, rng.between(2, 4))
         1..=4 => draft.join(edit tx, name, state.last_id - rng.below(2))
         5 => draft.leave(edit tx, name)
-        6 => draft.depart(edit tx, name)
+        6 => draft.depart(edit tx, state.session_of(name))
         7 => draft.act(edit tx, name, :play(:pass))
         else => {
           now = Clock.monotonic() + turn_time
@@ -84,7 +102,8 @@ test "whatever players do, they have one place each, and leave nothing behind" (
     expect_places_to_agree(state)
   }
 
-  for name in state.players.keys() { state.depart(edit tx, name) }
+  for name in state.players.keys() { state.depart(edit tx, state.session_of(name)) }
+  expect state.outboxes.is_empty()
   expect state.players.is_empty() and state.open_games.is_empty() and state.matches.is_empty()
 }
 

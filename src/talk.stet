@@ -4,7 +4,7 @@ import shared_state { Tx }
 import tasks
 import server/listener
 import ./command { Command }
-import ./lobby { Lobby, Name, Shared }
+import ./lobby { Lobby, Name, Session, Shared }
 import ./rulebook
 
 const max_line_size = 256
@@ -18,21 +18,22 @@ pub const options: listener.Options = listener.Options {
 }
 
 // However the connection ends, even in a panic, this is dropped and the name is released.
-unique type Presence { name: Text } cleanup depart(name)
+unique type Presence { session: Session } cleanup depart(session)
 
-fn depart(name: Str) {
+fn depart(session: Session) {
   // A shutdown ends the connections one by one, and that mustn't leave the last player the winner.
   if listener.is_draining() { return }
-  shared_state.change(Shared, (state, tx) => state.depart(edit tx, name))
+  shared_state.change(Shared, (state, tx) => state.depart(edit tx, session))
 }
 
 pub fn handle_connection(edit connection: listener.Connection) {
   presence = greet(edit connection) else return connection.send("Goodbye.\n")
-  name = presence.name
+  session = presence.session
+  name = session.name
   connection.send("Hello, {name}. Type games to find a game, new 2 to open one, rules or help.\n")
 
   loop {
-    outbox = shared_state.change(Shared, (state, _) => state.take_outbox(name))
+    outbox = shared_state.change(Shared, (state, _) => state.take_outbox(session))
     connection.send(outbox.text)
     if outbox.is_last { return }
 
@@ -42,8 +43,8 @@ pub fn handle_connection(edit connection: listener.Connection) {
     connection.mark_idle()
     line = connection.read_line_or(
       max_line_size,
-      lobby.output_for(name),
-      () => shared_state.read(Shared, state => state.has_output(name)),
+      lobby.output_for(session.id),
+      () => shared_state.read(Shared, state => state.has_output(session)),
     ) else continue
 
     if not line.trim().is_empty() { handle_line(name, line.utf8_lossy()) }
@@ -87,7 +88,10 @@ fn greet(edit connection: listener.Connection) -> Presence? {
     }
 
     if name == "quit" { return none }
-    if shared_state.change(Shared, (state, _) => state.arrive(name)) { return Presence { name } }
+    if shared_state.change(Shared, (state, _) => state.arrive(name)) is some(session) {
+      return Presence { session }
+    }
+
     connection.send("No: that name is taken. What's your name?\n")
   }
 }
