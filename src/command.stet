@@ -55,6 +55,12 @@ pub fn parse(line: Str) -> Command fails Unreadable {
   }
 }
 
+// Returns what follows `back` in a lower-case answer to the name prompt. By itself, it's a name.
+pub fn parse_back(line: Str) -> Text? {
+  words = line.words().list()
+  if words is ["back", _, ..] { words[1..].join(" ") } else { none }
+}
+
 fn parse_move(words: [Str], hint_if_unknown: Str) -> Move fails Unreadable {
   match words {
     ["pass"] => :pass

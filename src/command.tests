@@ -5,6 +5,10 @@ expect parse("rope h 2.5") == :in_game(:play(:rope(:hazel, 5)))
 expect parse("try fence l12 down") == :in_game(:preview(:fence(143, :down)))
 expect parse("reach c") == :in_game(:reach(:clover))
 
+expect parse_back("back \t 0a1b") == "0a1b"
+expect parse_back("back 0a 1b") == "0a 1b"
+expect parse_back("back") is none and parse_back("backer 0a1b") is none
+
 test "a line that's nearly a command is refused" {
   line = each(
     "new",

@@ -1,6 +1,6 @@
 // The state that all connections share: who is here, their games, and what each has yet to be sent.
 // A change runs on a draft, so if it fails or panics, the state stays as it was.
-part seating, playing
+part seating, playing, returning
 
 import shared_state { SharedState, Table, Tx, Visitor }
 import tasks
@@ -31,7 +31,11 @@ pub data Refused { reason: Text }
 
 type Place = hall | waiting(id: Int) | playing(id: Int, seat: Seat)
 
-data Player { session_id: Int, place: Place = :hall }
+data Player {
+  session_id: Int,
+  place: Place = :hall,
+  key: Text? = none,  // for their seat, once its game has begun
+}
 
 // Every game here has a player in it, so the limit on connections bounds all the tables.
 pub type Lobby {
@@ -39,6 +43,7 @@ pub type Lobby {
   outboxes: Table<Int, Outbox> = Table(),  // by session id
   open_games: Table<Int, OpenGame> = Table(),
   matches: Table<Int, Match> = Table(),
+  keys: Table<Text, Text> = Table(),  // the name of each key's player
   last_id: Int = 0,
   last_session_id: Int = 0,
 }
@@ -48,6 +53,7 @@ fn Lobby.visit_tables(edit self, edit visitor: Visitor) {
   @outboxes.visit(edit visitor)
   @open_games.visit(edit visitor)
   @matches.visit(edit visitor)
+  @keys.visit(edit visitor)
 }
 
 pub fn new() -> SharedState<Lobby> { shared_state.new(Lobby {}, Lobby.visit_tables) }
@@ -98,12 +104,14 @@ pub fn Lobby.tell(edit self, edit tx: Tx, name: Str, text: Str) {
 }
 
 // Ends a player's connection, once they've been sent what's waiting.
-pub fn Lobby.dismiss(edit self, edit tx: Tx, name: Str) {
-  @tell(edit tx, name, "Goodbye.")
+pub fn Lobby.dismiss(edit self, edit tx: Tx, name: Str, farewell: Str) {
+  @tell(edit tx, name, farewell)
   @outboxes.at_to_edit(@players.at(name).session_id).is_last = true
 }
 
-pub fn Lobby.is_playing(self, name: Str) -> Bool { @players.at(name).place is :playing(_, _) }
+pub fn Lobby.is_playing(self, session: Session) -> Bool {
+  @is_current(session) and @players.at(session.name).place is :playing(_, _)
+}
 
 pub fn Lobby.has_output(self, session: Session) -> Bool {
   not @outboxes.at(session.id).text.is_empty()

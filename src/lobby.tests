@@ -23,6 +23,28 @@ test "a cleanup that's repeated leaves a namesake alone" {
   expect state.is_current(second) and not state.is_current(first)
 }
 
+fn Lobby.key_of(self, name: Str) -> Text { copy @players.at(name).key else panic("no key") }
+
+test "every place in a key takes every letter and digit" {
+  var state = Lobby {}
+  _ = state.admit("ann")
+  keys = List.filled_by(2000, _ => state.issue_key("ann"))
+  expect keys.all(key => key.size == 12)
+  for at in 0..12 {
+    expect Set.of(keys.map(key => key[at])) == Set.of("0123456789abcdefghijklmnopqrstuvwxyz".bytes)
+  }
+}
+
+test "the old connection is sent what was waiting for it, and the new one isn't" {
+  var state = lobby_with_game(["ann", "bob"]), tx = Tx.for_test()
+  first = state.session_of("bob")
+  state.act(edit tx, "ann", :play(:pass))
+  second = state.come_back(edit tx, state.key_of("bob")) else panic("the key was refused")
+  outbox = state.take_outbox(first)
+  expect outbox.is_last and outbox.text.contains("ann passes.")
+  expect not state.take_outbox(second).text.contains("ann passes.")
+}
+
 test "an outbox that overflows ends with a goodbye, and grows no more" {
   var state = Lobby {}, tx = Tx.for_test()
   ann = state.admit("ann")

@@ -100,13 +100,30 @@ test "a shutdown tells idle players, and doesn't wait for them" with scenarios {
 }
 
 // The first of them opens game 1, and the rest join it. Returns with nothing left to read.
-fn start_game(names: [Str]) {
+fn start_game(names: [Str]) { _ = start_game_for_keys(names) }
+
+// Like start_game, and returns each seat's key.
+fn start_game_for_keys(names: [Str]) -> List<Text> {
+  var replies = List<Text>()
   for seat, name in names {
     arrive(name)
-    _ = send(name, if seat == 0 { "new {names.size}\n" } else { "join 1\n" })
+    replies.push(send(name, if seat == 0 { "new {names.size}\n" } else { "join 1\n" }))
   }
 
-  for name in names { _ = receive(name) }
+  heard = List.filled_by(names.size, seat => replies[seat] + receive(names[seat]))
+  keys = heard.map(text => key_in(text))
+  for key in keys { expect heard.count(text => text.contains(key)) == 1 }
+  keys
+}
+
+// The key is on the line after the one that says a game begins.
+fn key_in(heard: Str) -> Text {
+  lines = heard.lines()
+  at = lines.find_where(line => line.contains(" begins. ")) else panic("no game has begun")
+  key = lines[at + 1].strip_prefix("If you're cut off, connect again and type: back ")
+    else panic("no key was given")
+  expect key.size == 12 and key.bytes.all(byte => byte is 'a'..='z' | '0'..='9')
+  copy key
 }
 
 test "help and the rules fit 80 columns, and a bad line only gets a hint" with scenarios {
@@ -429,5 +446,83 @@ test "whatever its players are doing, a shutdown ends a game with no leaver and 
       expect heard.lines().filter(line => line.contains("has left") or line.contains(" win")) == []
       expect heard.ends_with("The server is shutting down. Goodbye.\n")
     }
+  })
+}
+
+const has_moved = "Your seat has moved to another connection. Goodbye.\n"
+const no_seat = "No: no seat is held for that key. What's your name?\n"
+
+// Types `back` and a key on a new connection, and returns the answer.
+fn come_back(connection: Str, key: Str) -> Text {
+  send(connection, "back {key}\n").trim_prefix("Welcome to Goats on Tethers. What's your name?\n")
+}
+
+test "a key moves a seat from a connection that's still open, which then has no say"
+    with scenarios {
+  half_typed = each("", "qu")
+  with_server(() => {
+    keys = start_game_for_keys(["ann", "bob"])
+    board = send("ann", "board\n{half_typed}")
+    expect come_back("new", keys[0]) == "Welcome back, ann.\n{board}"
+    reply = write_bytes("ann", "quit\n".trim_prefix(half_typed), 1s)
+    expect reply.bytes() == has_moved and reply.is_closed()
+    close("ann")
+    wait(10s)
+
+    expect send("other", "ann\n").ends_with("No: that name is taken. What's your name?\n")
+    expect receive("bob") == ""
+    expect send("new", "pass\n").starts_with("ann passes.")
+    expect receive("bob").starts_with("ann passes.")
+  })
+}
+
+test "lines that were queued on the old connection are never played, or answered" with scenarios {
+  line = each("pass", "leave", "quit", "mow")
+  with_server(() => {
+    keys = start_game_for_keys(["ann", "bob"])
+    _ = write_bytes("ann", "board\n".repeat(200) + "{line}\n", 0s)  // She has stopped reading.
+    wait(1s)
+    expect come_back("new", keys[0]).starts_with("Welcome back, ann.")
+    expect receive("ann").ends_with("fence or pass.\n{has_moved}")
+    expect receive("new") == "" and receive("bob") == ""
+    expect send("new", "pass\n").starts_with("ann passes.")
+  })
+}
+
+test "of connections that use a key at once, one is left with the seat" with scenarios {
+  with_server(() => {
+    keys = start_game_for_keys(["ann", "bob"])
+    replies = simulate(only: [], () => tasks.map_index(3, i => come_back("c{i}", keys[0])))
+
+    // Listening on a connection that has ended would open another.
+    heard = List.filled_by(3, i => {
+      if replies[i].ends_with(has_moved) { copy replies[i] } else { replies[i] + receive("c{i}") }
+    })
+
+    expect heard.all(text => text.starts_with("Welcome back, ann."))
+    expect heard.count(text => text.ends_with(has_moved)) == 2 and receive("ann") == has_moved
+
+    holder = heard.find_where(text => not text.ends_with(has_moved)) else panic("none is left")
+    expect send("c{holder}", "pass\n").starts_with("ann passes.")
+  })
+}
+
+test "a key is only for its own seat in its own game" with scenarios {
+  with_server(() => {
+    keys = start_game_for_keys(["ann", "bob", "cy"])
+    for wrong in [keys[0][..11], "{keys[0]}0", "{keys[0]} {keys[1]}", "ann", "aaaaaaaaaaaa"] {
+      expect come_back("new", wrong) == no_seat
+    }
+
+    expect send("cy", "back {keys[0]}\n") == "No: that isn't a command. Type help for a list.\n"
+    _ = send("cy", "leave\nnew 2\n")
+    expect come_back("new", keys[2]) == no_seat
+
+    _ = send("bob", "leave\n")  // That ends the game, and ann's key with it.
+    _ = receive("ann")
+    new_key = key_in(send("ann", "join 2\n"))
+    for key in keys { expect come_back("new", key) == no_seat }
+    expect come_back("new", new_key).starts_with("Welcome back, ann.")
+    arrive("back")
   })
 }

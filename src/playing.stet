@@ -18,7 +18,9 @@ fn Lobby.start_match(edit self, edit tx: Tx, id: Int, names: [Text]) {
   for seat, name in names {
     @players.at_to_edit(name).place = :playing(id, seat)
     goats = herd.owned_by(seat).map(goat => copy goat.title).join(" and ")
-    @tell(edit tx, name, "Game {id} begins. You're service {seat + 1}, with {goats}.\n{map.key}")
+    @tell(edit tx, name, "Game {id} begins. You're service {seat + 1}, with {goats}.")
+    key = @issue_key(name)
+    @tell(edit tx, name, "If you're cut off, connect again and type: back {key}\n{map.key}")
   }
 
   @begin_turn(edit tx, id)
@@ -121,7 +123,7 @@ fn Lobby.withdraw(edit self, edit tx: Tx, id: Int, seat: Seat) {
   name = copy game.services[seat].name
   is_over = game.is_over()
 
-  @players.at_to_edit(name).place = :hall
+  @unseat(name)
   @announce(edit tx, id, "{name} has left, and taken their goats home.")
   if was_their_turn or is_over { @begin_turn(edit tx, id) }
 }
@@ -135,8 +137,8 @@ fn Lobby.begin_turn(edit self, edit tx: Tx, id: Int) {
     name = game.services[seat].name
     @tell(edit tx, name, "{picture}\n{report.status(game, seat)}")
     if game.is_over() {
-      @players.at_to_edit(name).place = :hall
       @tell(edit tx, name, "To play again, type games or new 2.")
+      @unseat(name)
     }
   }
 

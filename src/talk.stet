@@ -29,16 +29,13 @@ fn depart(session: Session) {
 pub fn handle_connection(edit connection: listener.Connection) {
   presence = greet(edit connection) else return connection.send("Goodbye.\n")
   session = presence.session
-  name = session.name
-  connection.send("Hello, {name}. Type games to find a game, new 2 to open one, rules or help.\n")
-
   loop {
     outbox = shared_state.change(Shared, (state, _) => state.take_outbox(session))
     connection.send(outbox.text)
     if outbox.is_last { return }
 
     // In a game, it's the referee who deals with silence, a turn at a time.
-    is_playing = shared_state.read(Shared, state => state.is_playing(name))
+    is_playing = shared_state.read(Shared, state => state.is_playing(session))
     connection.idle_timeout = if is_playing { forever } else { max_silence }
     connection.mark_idle()
     line = connection.read_line_or(
@@ -47,23 +44,29 @@ pub fn handle_connection(edit connection: listener.Connection) {
       () => shared_state.read(Shared, state => state.has_output(session)),
     ) else continue
 
-    if not line.trim().is_empty() { handle_line(name, line.utf8_lossy()) }
+    if not line.trim().is_empty() { handle_line(session, line.utf8_lossy()) }
   }
 }
 
 // Every reply goes through the outbox, which keeps it in order with news of the game.
-fn handle_line(name: Str, line: Str) {
-  request = command.parse(line) catch e { return refuse(name, e.hint) }
-  shared_state.change(Shared, (state, tx) => obey(edit state, edit tx, name, request)) catch e {
-    refuse(name, e.reason)
+fn handle_line(session: Session, line: Str) {
+  request = command.parse(line) catch e { return refuse(session, e.hint) }
+  shared_state.change(Shared, (state, tx) => obey(edit state, edit tx, session, request)) catch e {
+    refuse(session, e.reason)
   }
 }
 
-fn refuse(name: Str, reason: Str) {
-  shared_state.change(Shared, (state, tx) => state.tell(edit tx, name, "No: {reason}"))
+fn refuse(session: Session, reason: Str) {
+  shared_state.change(Shared, (state, tx) => {
+    if state.is_current(session) { state.tell(edit tx, session.name, "No: {reason}") }
+  })
 }
 
-fn obey(edit state: Lobby, edit tx: Tx, name: Str, request: Command) {
+fn obey(edit state: Lobby, edit tx: Tx, session: Session, request: Command) {
+  // The seat may have moved to another connection while this line was being read.
+  if not state.is_current(session) { return }
+
+  name = session.name
   match request {
     :help => state.tell(edit tx, name, command.help)
     :rules => state.tell(edit tx, name, rulebook.text)
@@ -71,28 +74,41 @@ fn obey(edit state: Lobby, edit tx: Tx, name: Str, request: Command) {
     :new_game(seat_count) => state.open_game(edit tx, name, seat_count)
     :join(id) => state.join(edit tx, name, id)
     :leave => state.leave(edit tx, name)
-    :quit => state.dismiss(edit tx, name)
+    :quit => state.dismiss(edit tx, name, "Goodbye.")
     :in_game(action) => state.act(edit tx, name, action)
   }
 }
 
-// Asks for a name until the player gives one that's free. Returns none if they quit.
+// Asks for a name until the player gives one that's free, or a seat's key. Returns none if they
+// quit.
 fn greet(edit connection: listener.Connection) -> Presence? {
   connection.send("Welcome to Goats on Tethers. What's your name?\n")
   loop {
     connection.mark_idle()
-    line = connection.read_line(max_line_size)
-    name = Name.of(line.trim().lower_ascii().utf8_lossy()) else {
+    line = connection.read_line(max_line_size).trim().lower_ascii().utf8_lossy()
+    if command.parse_back(line) is some(key) {
+      session = shared_state.change(Shared, (state, tx) => state.come_back(edit tx, key)) else {
+        connection.send("No: no seat is held for that key. What's your name?\n")
+        continue
+      }
+
+      return Presence { session }
+    }
+
+    name = Name.of(line) else {
       connection.send("No: a name is 1 to 12 letters or digits. What's your name?\n")
       continue
     }
 
     if name == "quit" { return none }
-    if shared_state.change(Shared, (state, _) => state.arrive(name)) is some(session) {
-      return Presence { session }
+    session = shared_state.change(Shared, (state, _) => state.arrive(name)) else {
+      connection.send("No: that name is taken. What's your name?\n")
+      continue
     }
 
-    connection.send("No: that name is taken. What's your name?\n")
+    presence = Presence { session }  // This comes first, since sending may fail.
+    connection.send("Hello, {name}. Type games to find a game, new 2 to open one, rules or help.\n")
+    return presence
   }
 }
 

@@ -1,0 +1,38 @@
+// The keys that let players take up their seats again on a new connection.
+part of lobby
+
+import clock
+
+const key_size = 12
+const key_radix = 36  // the digits and the lower-case letters
+
+// A key comes from the system's own randomness, so no garden or other key gives it away.
+fn Lobby.issue_key(edit self, name: Str) -> Text {
+  loop {
+    key = clock.random_id(key_radix.pow(key_size)).to_radix(key_radix, key_size)
+    if @keys.has(key) { continue }
+    @keys.put(key, name)
+    @players.at_to_edit(name).key = key
+    return key
+  }
+}
+
+// Gives the key's seat to a new connection. Returns none if no seat is held for that key.
+pub fn Lobby.come_back(edit self, edit tx: Tx, key: Str) -> Session? {
+  name = copy try @keys.get(key)
+  :playing(id, seat) = @players.at(name).place else panic("a key outlived its seat")
+  @dismiss(edit tx, name, "Your seat has moved to another connection. Goodbye.")
+
+  session = @open_session(name)
+  @players.at_to_edit(name).session_id = session.id
+  @tell(edit tx, name, "Welcome back, {name}.\n{report.board(@matches.at(id).game, seat)}")
+  session
+}
+
+// Takes a player out of a game that has begun, which ends their key.
+fn Lobby.unseat(edit self, name: Str) {
+  edit player = @players.at_to_edit(name)
+  key = player.key.take() else panic("a seat has no key")
+  player.place = :hall
+  @keys.remove(key)
+}

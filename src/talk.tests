@@ -1,0 +1,17 @@
+test "a line that's read just as the seat moves is ignored" with Shared = lobby.new() {
+  ann = shared_state.change(Shared, (state, _) => state.arrive("ann")) else panic("taken")
+  bob = shared_state.change(Shared, (state, _) => state.arrive("bob")) else panic("taken")
+  handle_line(ann, "new 2")
+  handle_line(bob, "join 1")
+  key = sent_to(ann).cut_text("type: back ").1?.first_bytes(12) else panic("no key")
+  moved = shared_state.change(Shared, (state, tx) => state.come_back(edit tx, key))
+    else panic("the key was refused")
+  for session in [ann, bob, moved] { _ = sent_to(session) }
+
+  handle_line(ann, each("pass", "leave", "quit", "board", "mow"))
+  for session in [ann, bob, moved] { expect sent_to(session) == "" }
+}
+
+fn sent_to(session: Session) -> Text {
+  shared_state.change(Shared, (state, _) => state.take_outbox(session)).text
+}
