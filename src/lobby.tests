@@ -45,6 +45,13 @@ test "the old connection is sent what was waiting for it, and the new one isn't"
   expect not state.take_outbox(second).text.contains("ann passes.")
 }
 
+test "quitting doesn't wait for the connection to end" {
+  var state = lobby_with_game(["ann", "bob", "cy"]), tx = Tx.for_test()
+  key = state.key_of("ann")
+  state.quit(edit tx, "ann")
+  expect state.matches.at(1).game.seats() == [1, 2] and state.come_back(edit tx, key) is none
+}
+
 test "an outbox that overflows ends with a goodbye, and grows no more" {
   var state = Lobby {}, tx = Tx.for_test()
   ann = state.admit("ann")

@@ -15,11 +15,12 @@ import ./talk
 claim never uses game.Game.play except [lobby.Lobby.play]
 claim never uses lobby.Lobby.play except [lobby.Lobby.act, lobby.Lobby.time_out]
 
-// Likewise, a seat is lost only by leaving, by disconnecting or to the referee.
+// Likewise, a seat is lost only by leaving, by quitting, by disconnecting or to the referee.
 claim never uses game.Game.withdraw except [lobby.Lobby.withdraw]
 
 claim never uses lobby.Lobby.withdraw except [
   lobby.Lobby.leave,
+  lobby.Lobby.quit,
   lobby.Lobby.depart,
   lobby.Lobby.time_out,
 ]

@@ -424,6 +424,20 @@ test "a shutdown doesn't hand the game to a player whose line is still arriving"
   })
 }
 
+test "quitting during a shutdown names no leaver and no winner" with scenarios {
+  with_server(() => {
+    start_game(["ann", "bob"])
+    _ = send("ann", "qu")
+    _ = send("bob", "rope c")
+    _ = tasks.all(send_sigterm, () => {
+      wait(1s)
+      expect send("ann", "it\n") == "Goodbye.\n"
+    })
+
+    expect receive("bob") == "The server is shutting down. Goodbye.\n"
+  })
+}
+
 test "whatever its players are doing, a shutdown ends a game with no leaver and no winner"
     with scenarios {
   set_time_limit(120s)
@@ -524,5 +538,16 @@ test "a key is only for its own seat in its own game" with scenarios {
     for key in keys { expect come_back("new", key) == no_seat }
     expect come_back("new", new_key).starts_with("Welcome back, ann.")
     arrive("back")
+  })
+}
+
+test "quitting gives up the seat and its key at once" with scenarios {
+  with_server(() => {
+    keys = start_game_for_keys(["ann", "bob"])
+    expect send("ann", "quit\n") == "Goodbye.\n"
+    news = receive("bob")
+    expect news.starts_with("ann has left, and taken") and news.contains("bob wins!")
+    for key in [keys[0], "aaaaaaaaaaaa"] { expect come_back("new", key) == no_seat }
+    expect send("new", "ann\n").starts_with("Hello, ann.")
   })
 }

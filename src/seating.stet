@@ -58,6 +58,17 @@ pub fn Lobby.leave(edit self, edit tx: Tx, name: Str) fails Refused {
   @tell(edit tx, name, "You've left the game.")
 }
 
+// The seat goes now, and the name once the connection has ended.
+pub fn Lobby.quit(edit self, edit tx: Tx, name: Str) {
+  // A player gives up only their own seat.
+  claim before Lobby.withdraw(_, _, id, seat) {
+    (old @players).get(name)?.place == :playing(id, seat)
+  }
+
+  @vacate(edit tx, name, @players.at(name).place)
+  @dismiss(edit tx, name, "Goodbye.")
+}
+
 fn Lobby.vacate(edit self, edit tx: Tx, name: Str, place: Place) {
   match place {
     :hall => {}

@@ -51,7 +51,10 @@ pub fn handle_connection(edit connection: listener.Connection) {
 // Every reply goes through the outbox, which keeps it in order with news of the game.
 fn handle_line(session: Session, line: Str) {
   request = command.parse(line) catch e { return refuse(session, e.hint) }
-  shared_state.change(Shared, (state, tx) => obey(edit state, edit tx, session, request)) catch e {
+  is_draining = listener.is_draining()
+  shared_state.change(Shared, (state, tx) => {
+    obey(edit state, edit tx, session, request, is_draining)
+  }) catch e {
     refuse(session, e.reason)
   }
 }
@@ -62,7 +65,7 @@ fn refuse(session: Session, reason: Str) {
   })
 }
 
-fn obey(edit state: Lobby, edit tx: Tx, session: Session, request: Command) {
+fn obey(edit state: Lobby, edit tx: Tx, session: Session, request: Command, is_draining: Bool) {
   // The seat may have moved to another connection while this line was being read.
   if not state.is_current(session) { return }
 
@@ -74,7 +77,8 @@ fn obey(edit state: Lobby, edit tx: Tx, session: Session, request: Command) {
     :new_game(seat_count) => state.open_game(edit tx, name, seat_count)
     :join(id) => state.join(edit tx, name, id)
     :leave => state.leave(edit tx, name)
-    :quit => state.dismiss(edit tx, name, "Goodbye.")
+    :quit if is_draining => state.dismiss(edit tx, name, "Goodbye.")  // Nobody is to win by it.
+    :quit => state.quit(edit tx, name)
     :in_game(action) => state.act(edit tx, name, action)
   }
 }
