@@ -13,6 +13,9 @@ import ./report
 // A player who falls further behind than this is disconnected. It holds more than a whole game.
 pub const max_outbox_size = 256 << 10
 
+// Beyond this many, a drop gives up the seat, so that abandoned games can't fill the server.
+const max_cut_off = 10_000
+
 const output_added = tasks.Notify.new()
 
 pub shared port Shared = SharedState<Lobby>
@@ -32,18 +35,20 @@ pub data Refused { reason: Text }
 type Place = hall | waiting(id: Int) | playing(id: Int, seat: Seat)
 
 data Player {
-  session_id: Int,
+  session_id: Int?,  // none while they're cut off
   place: Place = :hall,
   key: Text? = none,  // for their seat, once its game has begun
 }
 
-// Every game here has a player in it, so the limit on connections bounds all the tables.
+// Every game here has a player in it, so the limits on connections and on players who are cut off
+// bound all the tables.
 pub type Lobby {
   players: Table<Text, Player> = Table(),
   outboxes: Table<Int, Outbox> = Table(),  // by session id
   open_games: Table<Int, OpenGame> = Table(),
   matches: Table<Int, Match> = Table(),
   keys: Table<Text, Text> = Table(),  // the name of each key's player
+  cut_off_count: Size = 0,
   last_id: Int = 0,
   last_session_id: Int = 0,
 }
@@ -80,6 +85,7 @@ pub fn Lobby.is_current(self, session: Session) -> Bool {
   @players.get(session.name) is some(player) and player.session_id == session.id
 }
 
+// Ends a session. In a game that has begun, the seat is held if there's room.
 // It's safe to repeat this, as an interrupted cleanup does.
 pub fn Lobby.depart(edit self, edit tx: Tx, session: Session) {
   // A player gives up only their own seat.
@@ -89,13 +95,20 @@ pub fn Lobby.depart(edit self, edit tx: Tx, session: Session) {
 
   @outboxes.remove(session.id)
   if not @is_current(session) { return }
-  @vacate(edit tx, session.name, @players.at(session.name).place)
-  @players.remove(session.name)
+
+  place = @players.at(session.name).place
+  if place is :playing(_, _) and @cut_off_count < max_cut_off {
+    @players.at_to_edit(session.name).session_id = none
+    @cut_off_count += 1
+  } else {
+    @vacate(edit tx, session.name, place)
+    @players.remove(session.name)
+  }
 }
 
-// Queues one or more lines for a player. `text` has no newline at its end.
+// Queues one or more lines for a player, unless they're cut off. `text` has no newline at its end.
 pub fn Lobby.tell(edit self, edit tx: Tx, name: Str, text: Str) {
-  session_id = @players.at(name).session_id
+  session_id = @players.at(name).session_id else return
   edit outbox = @outboxes.at_to_edit(session_id)
   if outbox.is_last { return }
   outbox.is_last = outbox.text.size + text.size >= max_outbox_size
@@ -106,7 +119,7 @@ pub fn Lobby.tell(edit self, edit tx: Tx, name: Str, text: Str) {
 // Ends a player's connection, once they've been sent what's waiting.
 pub fn Lobby.dismiss(edit self, edit tx: Tx, name: Str, farewell: Str) {
   @tell(edit tx, name, farewell)
-  @outboxes.at_to_edit(@players.at(name).session_id).is_last = true
+  if @players.at(name).session_id is some(id) { @outboxes.at_to_edit(id).is_last = true }
 }
 
 pub fn Lobby.is_playing(self, session: Session) -> Bool {

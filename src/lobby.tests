@@ -3,7 +3,7 @@ import random
 fn Lobby.admit(edit self, name: Name) -> Session { @arrive(name) else panic("the name is taken") }
 
 fn Lobby.session_of(self, name: Str) -> Session {
-  Session { id: @players.at(name).session_id, name }
+  Session { id: @players.at(name).session_id else panic("cut off"), name }
 }
 
 fn lobby_with_game(names: [Str]) -> Lobby {
@@ -105,22 +105,55 @@ test "the newest games are listed first, whichever have gone" {
   expect state.list_games() == "Game 3 has cy, and needs 1 more.\nGame 2 has bob, and needs 1 more."
 }
 
+test "a drop gives up the seat only while 10,000 are cut off" {
+  var state = lobby_with_game(["ann", "bob", "cy", "di"]), tx = Tx.for_test()
+  keys = ["ann", "bob", "cy"].map(name => state.key_of(name))
+  state.cut_off_count = 9_999
+  for name in ["ann", "bob"] { state.depart(edit tx, state.session_of(name)) }
+  expect state.matches.at(1).game.seats() == [0, 2, 3]
+  expect state.come_back(edit tx, keys[1]) is none and state.arrive("bob") is not none
+
+  // Ann's return makes room for cy.
+  expect state.come_back(edit tx, keys[0]) is not none
+  state.depart(edit tx, state.session_of("cy"))
+  expect state.come_back(edit tx, keys[2]) is not none
+}
+
 test "whatever players do, they have one place each, and leave nothing behind" (seed: u64) {
   var rng = random.new(seed), state = Lobby {}, tx = Tx.for_test()
-  for _ in 0..80 {
-    name = "p{rng.below(5)}"
-    _ = state.arrive(name)
+  elsewhere = max_cut_off - rng.below(6)  // So many are cut off that the limit is soon reached.
+  state.cut_off_count = elsewhere
+  var sessions = List<Session>(), keys = Map<Text, Text>()
+  for _ in 0..120 {
+    if state.arrive("p{rng.below(5)}") is some(arrived) { sessions.push(arrived) }
+
+    // A key that was ever issued works just while its player still has it.
+    state.keys.each((key, name) => keys.put(key, name))
+    if rng.chance(0.2) and rng.choice(keys.entry_list()) is some(entry) {
+      is_held = state.players.get(entry.value)?.key == entry.key
+      returned = state.come_back(edit tx, entry.key)
+      expect returned?.name == if is_held { entry.value } else { none }
+      if returned is some(session) { sessions.push(session) }
+    }
+
+    session = copy rng.choice(sessions) else continue
+    name = session.name
     var draft = copy state
     {
-      match rng.below(10) {
-        0 => draft.open_game(edit tx, name, rng.between(2, 4))
-        1..=4 => draft.join(edit tx, name, state.last_id - rng.below(2))
-        5 => draft.leave(edit tx, name)
-        6 => draft.depart(edit tx, state.session_of(name))
-        7 => draft.act(edit tx, name, :play(:pass))
-        else => {
+      match rng.below(11) {
+        0..=1 => {
           now = Clock.monotonic() + turn_time
           for id in state.overdue_games(now) { draft.time_out(edit tx, id, now) }
+        }
+        2 => draft.depart(edit tx, session)
+        _ if not state.is_current(session) => draft.depart(edit tx, session)
+        3 => draft.open_game(edit tx, name, rng.between(2, 4))
+        4..=7 => draft.join(edit tx, name, state.last_id - rng.below(2))
+        8 => draft.leave(edit tx, name)
+        9 => draft.act(edit tx, name, :play(:pass))
+        else => {
+          draft.quit(edit tx, name)
+          draft.depart(edit tx, session)
         }
       }
     } catch _ {
@@ -128,12 +161,21 @@ test "whatever players do, they have one place each, and leave nothing behind" (
     }
 
     state = draft
+    sessions.retain(other => state.outboxes.has(other.id))
     expect_places_to_agree(state)
+    cut_off = state.players.count((_, player) => player.session_id is none)
+    expect state.cut_off_count == elsewhere + cut_off and state.cut_off_count <= max_cut_off
   }
 
-  for name in state.players.keys() { state.depart(edit tx, state.session_of(name)) }
-  expect state.outboxes.is_empty()
+  // Once everyone has gone, the referee clears up within three rounds.
+  for session in sessions { state.depart(edit tx, session) }
+  for _ in 0..3 * herd.max_seats {
+    now = Clock.monotonic() + turn_time
+    for id in state.overdue_games(now) { state.time_out(edit tx, id, now) }
+  }
+
   expect state.players.is_empty() and state.open_games.is_empty() and state.matches.is_empty()
+  expect state.outboxes.is_empty() and state.keys.is_empty() and state.cut_off_count == elsewhere
 }
 
 fn expect_places_to_agree(state: Lobby) {
@@ -150,4 +192,12 @@ fn expect_places_to_agree(state: Lobby) {
 
   for (name, place) in places { expect state.players.at(name).place == place }
   expect places.size == state.players.count((_, player) => player.place is not :hall)
+
+  // Just those who are playing have keys, and only they can be cut off.
+  expect state.keys.size() == state.players.count((_, player) => player.key is not none)
+  state.players.each((name, player) => {
+    expect (player.key is not none) == (player.place is :playing(_, _))
+    if player.key is some(key) { expect state.keys.at(key) == name }
+    expect player.session_id is not none or player.place is :playing(_, _)
+  })
 }

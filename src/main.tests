@@ -187,10 +187,10 @@ test "of players who take the last seat at once, one gets it" with scenarios {
   })
 }
 
-test "a game goes on without a player who drops out, and a namesake gets no seat" with scenarios {
+test "a game goes on without a player who quits, and a namesake gets no seat" with scenarios {
   with_server(() => {
     start_game(["ann", "bob", "cy"])
-    close("ann")
+    _ = send("ann", "quit\n")
     news = receive("bob")
     expect news.starts_with("ann has left") and news.contains("Your turn")
 
@@ -405,9 +405,11 @@ test "a player who stops reading holds nobody up" with scenarios {
     _ = write_bytes("cy", "board\n".repeat(200), 0s)
     expect send("ann", "pass\n").ends_with("Waiting for bob.\n")
     expect send("bob", "pass\n").ends_with("Waiting for cy.\n")
-    wait(121s)
+    wait(65s)
+    expect send("bob", "board\n").ends_with("Waiting for cy, who is cut off.\n")
+    wait(56s)
     news = receive("ann")
-    expect news.contains("cy has left") and news.contains("Round 2 of 16. Your turn")
+    expect news.contains("cy ran out of time.") and news.contains("Round 2 of 16. Your turn")
   })
 }
 
@@ -549,5 +551,121 @@ test "quitting gives up the seat and its key at once" with scenarios {
     expect news.starts_with("ann has left, and taken") and news.contains("bob wins!")
     for key in [keys[0], "aaaaaaaaaaaa"] { expect come_back("new", key) == no_seat }
     expect send("new", "ann\n").starts_with("Hello, ann.")
+  })
+}
+
+test "a player who is cut off keeps their seat and name, and comes back by their key"
+    with scenarios {
+  with_server(() => {
+    keys = start_game_for_keys(["ann", "bob"])
+    picture = send("bob", "board\n").trim_suffix("Round 1 of 24. Waiting for ann.\n")
+    expect picture.contains("Alfie") and picture.contains("Bramble")
+    close("ann")
+    expect receive("bob") == ""
+    expect send("bob", "board\n") == "{picture}Round 1 of 24. Waiting for ann, who is cut off.\n"
+
+    expect send("new", "ann\n").ends_with("No: that name is taken. What's your name?\n")
+    expect send("new", "back {keys[0]}\n".upper_ascii())
+      == "Welcome back, ann.\n{picture}Round 1 of 24. Your turn: stake, rope, fence or pass.\n"
+    expect receive("bob") == ""
+    expect send("bob", "board\n") == "{picture}Round 1 of 24. Waiting for ann.\n"
+    expect send("new", "pass\n").starts_with("ann passes.")
+  })
+}
+
+test "the goats of a player who is cut off go on eating, and the news isn't replayed"
+    with scenarios {
+  with_server(() => {
+    keys = start_game_for_keys(["ann", "bob", "cy"])
+    expect send("cy", "x".repeat(300)) == "That line is too long. Goodbye.\n"
+    expect send("ann", "pass\n").ends_with("Waiting for bob.\n")
+    news = send("bob", "pass\n")
+    expect news.contains("Edna trims") and news.ends_with("Waiting for cy, who is cut off.\n")
+    expect come_back("ann2", keys[0]).ends_with("Waiting for cy, who is cut off.\n")
+
+    welcome = send("cy2", "BACK {keys[2].upper_ascii()}\n")
+    board = send("cy2", "board\n")
+    expect welcome.ends_with("name?\nWelcome back, cy.\n{board}")
+  })
+}
+
+test "dropping and coming back neither restarts the clock nor clears missed turns" with scenarios {
+  with_server(() => {
+    for name in ["ann", "bob"] { arrive(name) }
+    _ = send("ann", "new 2\n")
+    _ = send("bob", "join 1\n")
+    key = key_in(receive("ann"))
+    wait(90s)
+    close("ann")
+    wait(20s)
+    expect come_back("ann", key).starts_with("Welcome back, ann.")
+    wait(8s)
+    expect receive("bob") == ""
+    wait(2s)
+    for name in ["ann", "bob"] { expect receive(name).starts_with("ann ran out of time.") }
+
+    _ = send("bob", "pass\n")
+    wait(121s)
+    expect send("bob", "pass\n").ends_with("Round 3 of 24. Waiting for ann.\n")
+    close("ann")
+    wait(60s)
+    expect come_back("ann", key).starts_with("Welcome back, ann.")
+    wait(61s)
+    expect receive("ann").ends_with("You've missed 3 turns in a row, and lost your seat.\n")
+    expect receive("bob").contains("bob wins!")
+    expect come_back("new", key) == no_seat
+    expect send("new", "ann\n").starts_with("No: that name is taken.")
+  })
+}
+
+test "a player who never comes back loses their seat and name at the third missed turn"
+    with scenarios {
+  with_server(() => {
+    keys = start_game_for_keys(["ann", "bob"])
+    close("ann")
+    for _ in 1..=2 {
+      wait(121s)
+      expect send("bob", "pass\n").ends_with("Waiting for ann, who is cut off.\n")
+    }
+
+    wait(121s)
+    news = receive("bob")
+    expect news.contains("ann has left, and taken their goats home.") and news.contains("bob wins!")
+    expect come_back("new", keys[0]) == no_seat
+    expect send("new", "ann\n").starts_with("Hello, ann.")
+  })
+}
+
+test "a leader who is cut off on the last turn still wins" with scenarios {
+  with_server(() => {
+    keys = start_game_for_keys(["ann", "bob"])
+    for round in 1..=24 {
+      // Ann's long ropes take her goats into the flowers.
+      _ = send("ann", if round <= 2 { "rope {["a", "b"][round - 1]} 6\n" } else { "pass\n" })
+      if round < 24 { _ = send("bob", "pass\n") }
+    }
+
+    close("bob")
+    wait(118s)
+    expect receive("ann") == ""
+    wait(2s)
+    news = receive("ann")
+    expect news.starts_with("bob ran out of time.\nbob passes.\n  Alfie ")
+    expect news.ends_with("\nbob wins!\nTo play again, type games or new 2.\n")
+    expect come_back("new", keys[1]) == no_seat
+    expect send("new", "bob\n").starts_with("Hello, bob.")
+  })
+}
+
+test "a return that crosses with the drop still gets the seat" with scenarios {
+  with_server(() => {
+    keys = start_game_for_keys(["ann", "bob"])
+    (_, welcome) = simulate(only: [], () => {
+      tasks.all(() => close("ann"), () => come_back("new", keys[0]))
+    })
+
+    expect welcome.starts_with("Welcome back, ann.") and receive("bob") == ""
+    expect send("bob", "board\n").ends_with("Waiting for ann.\n")
+    expect send("new", "pass\n").starts_with("ann passes.")
   })
 }

@@ -41,12 +41,19 @@ pub fn Lobby.act(edit self, edit tx: Tx, name: Str, action: Action) fails Refuse
       @play(edit tx, id, seat, move)
     }
     :preview(move) => @tell(edit tx, name, report.preview(game, seat, move))
-    :board => @tell(edit tx, name, report.board(game, seat))
+    :board => @tell(edit tx, name, @board(id, seat))
     :reach(goat) => @tell(edit tx, name, report.reach(game.garden, goat))
   })
 
   if refusal is some(reason) { fail Refused { reason } }
 }
+
+fn Lobby.board(self, id: Int, viewer: Seat) -> Text {
+  game = @matches.at(id).game
+  report.board(game, viewer, @is_mover_cut_off(game))
+}
+
+fn Lobby.is_mover_cut_off(self, game: Game) -> Bool { @is_cut_off(game.services[game.turn].name) }
 
 fn Lobby.play(edit self, edit tx: Tx, id: Int, seat: Seat, move: Move) {
   // The move is played once, in that game, and the news is written from what came of it.
@@ -133,9 +140,10 @@ fn Lobby.begin_turn(edit self, edit tx: Tx, id: Int) {
   @matches.at_to_edit(id).deadline = Clock.monotonic() + turn_time
   game = copy @matches.at(id).game
   picture = report.picture(game, game.garden)  // Drawing it is most of a turn's work.
+  is_mover_cut_off = @is_mover_cut_off(game)
   for seat in game.seats() {
     name = game.services[seat].name
-    @tell(edit tx, name, "{picture}\n{report.status(game, seat)}")
+    @tell(edit tx, name, "{picture}\n{report.status(game, seat, is_mover_cut_off)}")
     if game.is_over() {
       @tell(edit tx, name, "To play again, type games or new 2.")
       @unseat(name)

@@ -9,12 +9,12 @@ import ./rope
 import ./yard
 
 // The maps, the list of goats, and whose turn it is or who has won.
-pub fn board(game: Game, viewer: Seat) -> Text {
-  "{picture(game, game.garden)}\n{status(game, viewer)}"
+pub fn board(game: Game, viewer: Seat, is_mover_cut_off: Bool = false) -> Text {
+  "{picture(game, game.garden)}\n{status(game, viewer, is_mover_cut_off)}"
 }
 
-pub fn status(game: Game, viewer: Seat) -> Text {
-  if game.is_over() { ending(game) } else { prompt(game, viewer) }
+pub fn status(game: Game, viewer: Seat, is_mover_cut_off: Bool = false) -> Text {
+  if game.is_over() { ending(game) } else { prompt(game, viewer, is_mover_cut_off) }
 }
 
 // How things would stand after a move, before the goats eat.
@@ -62,10 +62,11 @@ fn goat_line(garden: Garden, goat: Goat) -> Text {
     + (if has_bed { ", a bed!" } else { "" })
 }
 
-fn prompt(game: Game, viewer: Seat) -> Text {
+fn prompt(game: Game, viewer: Seat, is_mover_cut_off: Bool) -> Text {
   round = "Round {game.round} of {game.last_round()}."
   if game.turn != viewer {
-    return "{round} Waiting for {game.services[game.turn].name}."
+    remark = if is_mover_cut_off { ", who is cut off" } else { "" }
+    return "{round} Waiting for {game.services[game.turn].name}{remark}."
   }
 
   "{round} Your turn: stake, rope, fence or pass."

@@ -21,18 +21,29 @@ fn Lobby.issue_key(edit self, name: Str) -> Text {
 pub fn Lobby.come_back(edit self, edit tx: Tx, key: Str) -> Session? {
   name = copy try @keys.get(key)
   :playing(id, seat) = @players.at(name).place else panic("a key outlived its seat")
-  @dismiss(edit tx, name, "Your seat has moved to another connection. Goodbye.")
+  if @is_cut_off(name) {
+    @cut_off_count -= 1
+  } else {
+    @dismiss(edit tx, name, "Your seat has moved to another connection. Goodbye.")
+  }
 
   session = @open_session(name)
   @players.at_to_edit(name).session_id = session.id
-  @tell(edit tx, name, "Welcome back, {name}.\n{report.board(@matches.at(id).game, seat)}")
+  @tell(edit tx, name, "Welcome back, {name}.\n{@board(id, seat)}")
   session
 }
 
-// Takes a player out of a game that has begun, which ends their key.
+// Takes a player out of a game that has begun, which ends their key. If they're cut off, it frees
+// their name too.
 fn Lobby.unseat(edit self, name: Str) {
   edit player = @players.at_to_edit(name)
   key = player.key.take() else panic("a seat has no key")
   player.place = :hall
   @keys.remove(key)
+  if @is_cut_off(name) {
+    @players.remove(name)
+    @cut_off_count -= 1
+  }
 }
+
+fn Lobby.is_cut_off(self, name: Str) -> Bool { @players.at(name).session_id is none }

@@ -17,7 +17,7 @@ pub const options: listener.Options = listener.Options {
   limits: tasks.Limits { cpu: :per_slice(10s), memory: 4 << 20 },
 }
 
-// However the connection ends, even in a panic, this is dropped and the name is released.
+// However the connection ends, even in a panic, this is dropped and the lobby is told.
 unique type Presence { session: Session } cleanup depart(session)
 
 fn depart(session: Session) {
