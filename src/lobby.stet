@@ -82,6 +82,8 @@ fn Lobby.open_session(edit self, name: Str) -> Session {
 
 // Whether this is the connection that speaks for its player.
 pub fn Lobby.is_current(self, session: Session) -> Bool {
+  claim result == (@players.get(session.name)?.session_id == session.id)
+
   @players.get(session.name) is some(player) and player.session_id == session.id
 }
 
@@ -91,6 +93,22 @@ pub fn Lobby.depart(edit self, edit tx: Tx, session: Session) {
   // A player gives up only their own seat.
   claim before Lobby.withdraw(_, _, id, seat) {
     (old @players).get(session.name)?.place == :playing(id, seat)
+  }
+
+  // Within the limit, a drop leaves every game as it was, with its clock and its missed turns. The
+  // player keeps their name, their seat and their key.
+  spec was = (old @players).get(session.name)
+  claim if was is some(player) and player.place is :playing(_, _) and old @cut_off_count < 10_000 {
+    identical(@matches, old @matches)
+      and identical(@keys, old @keys)
+      and @players.get(session.name) is some(held)
+      and held.place == player.place
+      and held.key == player.key
+  }
+
+  // The end of a connection that the seat has moved from affects no player, game or key.
+  claim if was?.session_id != session.id {
+    identical(self, Lobby { ..old self, outboxes: @outboxes })
   }
 
   @outboxes.remove(session.id)

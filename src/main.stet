@@ -25,6 +25,11 @@ claim never uses lobby.Lobby.withdraw except [
   lobby.Lobby.time_out,
 ]
 
+// A player moves, leaves or quits only by a command from the connection that has their seat.
+claim never uses lobby.Lobby.act except [talk.obey]
+claim never uses lobby.Lobby.leave except [talk.obey]
+claim never uses lobby.Lobby.quit except [talk.obey]
+
 // Serves Goats on Tethers, a territory game for two to four players.
 data Options is cli.Cli {
   listen: net.Address,  // where players connect

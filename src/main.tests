@@ -639,12 +639,15 @@ test "a player who never comes back loses their seat and name at the third misse
 test "a leader who is cut off on the last turn still wins" with scenarios {
   with_server(() => {
     keys = start_game_for_keys(["ann", "bob"])
-    for round in 1..=24 {
-      // Ann's long ropes take her goats into the flowers.
-      _ = send("ann", if round <= 2 { "rope {["a", "b"][round - 1]} 6\n" } else { "pass\n" })
-      if round < 24 { _ = send("bob", "pass\n") }
+
+    // On such short ropes, ann's goats leave her far behind in any garden.
+    for move in ["rope a 1", "rope b 1"] + List.filled(21, "pass") {
+      _ = send("ann", "{move}\n")
+      _ = send("bob", "pass\n")
     }
 
+    // This gives Alfie something to eat on the last turn.
+    expect send("ann", "rope a 3\n").ends_with("Round 24 of 24. Waiting for bob.\n")
     close("bob")
     wait(118s)
     expect receive("ann") == ""

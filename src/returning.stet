@@ -19,6 +19,26 @@ fn Lobby.issue_key(edit self, name: Str) -> Text {
 
 // Gives the key's seat to a new connection. Returns none if no seat is held for that key.
 pub fn Lobby.come_back(edit self, edit tx: Tx, key: Str) -> Session? {
+  // Just the keys that are on file work, and each for its own player. The others change nothing.
+  claim result?.name == (old @keys).get(key)
+  claim if result is none { identical(self, old self) }
+
+  // The seat moves to a new session, and its key goes on working.
+  claim if result is some(session) {
+    session.id > old @last_session_id
+      and (old @players).get(session.name) is some(was)
+      and @players.get(session.name) == Player { ..was, session_id: session.id }
+  }
+
+  claim identical(@keys, old @keys)
+
+  // It touches no other player, and no game, clock or count of missed turns.
+  claim every other: Text {
+    if result?.name != other { @players.get(other) == (old @players).get(other) }
+  }
+
+  claim identical(@matches, old @matches)
+
   name = copy try @keys.get(key)
   :playing(id, seat) = @players.at(name).place else panic("a key outlived its seat")
   if @is_cut_off(name) {

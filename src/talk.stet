@@ -66,6 +66,12 @@ fn refuse(session: Session, reason: Str) {
 }
 
 fn obey(edit state: Lobby, edit tx: Tx, session: Session, request: Command, is_draining: Bool) {
+  // A connection has a say only while it speaks for its player, and only for that player.
+  claim if not (old state).is_current(session) { identical(state, old state) }
+  claim before Lobby.act(_, _, player, _) { player == session.name }
+  claim before Lobby.leave(_, _, player) { player == session.name }
+  claim before Lobby.quit(_, _, player) { player == session.name }
+
   // The seat may have moved to another connection while this line was being read.
   if not state.is_current(session) { return }
 
