@@ -7,8 +7,8 @@ ropes and put down fences so that your goats trim the lawn and miss the flowers.
     tmp/main --listen 127.0.0.1:9000
 
 Each player connects with a line-by-line client, such as `nc 127.0.0.1 9000` or telnet, and types a
-name. One types `new 2`, and the other `join 1`. The traffic is plain text, and there are no
-passwords. `rules` and `help` explain the rest.
+name. One types `new 2`, and the other `join 1`. There are no accounts, and the traffic is
+plain text, including the keys below. `rules` and `help` explain the rest.
 
 | On your turn | |
 |-|-|
@@ -32,6 +32,21 @@ takes. After every turn all the goats eat, and you see the garden beside a map o
 A mouthful of grass pays its height, from 1 to 3, and one of flowers costs 8. A 3 by 3 patch that's
 all trimmed pays 2 a square, and 8 for each bed in bloom, to whoever trimmed the most of it. Grass
 grows back after 12 turns. The most coins after 48 turns wins.
+
+## Coming back
+When a game begins, each player alone is given a key:
+
+    If you're cut off, connect again and type: back 7kq2m0xw4hd9
+
+If your connection drops, your seat and name are held, and your goats go on eating and earning.
+Connect again and type that in place of your name, and you're shown the board, though not the news
+that you missed. It also works while the old connection is still open, and ends that one. Anyone who
+has the key can do this, so keep it to yourself.
+
+The clock doesn't stop: a turn is passed after two minutes, and the third in a row loses the seat.
+You can win while you're cut off. The key works until you leave, quit or lose the seat, or the game
+ends. The server holds seats for up to 10,000 players at once, and beyond that a drop gives up the
+seat.
 
 ## What's proved
 `Game.play` (src/game.stet) plays a whole turn, and most of these are claims on it.
@@ -61,8 +76,18 @@ grows back after 12 turns. The most coins after 48 turns wins.
   the lobby has down for its player. The only other move is the referee's pass, for the player whose
   deadline has gone by. The news of a move is written from the meals and payouts that it returned
   (src/playing.stet).
-- **Seats.** A player who leaves or disconnects gives up no seat but their own. The only other way
-  to lose one is to the referee, by missing a deadline with two missed turns already counted.
+- **Seats.** A player who leaves, quits or disconnects gives up no seat but their own. The only
+  other way to lose one is to the referee, by missing a deadline with two missed turns already
+  counted.
+- **Drops.** While the lobby counts fewer than 10,000 players as cut off, a drop from a game that
+  has begun leaves the player their name, seat and key, and changes no game, clock or count of
+  missed turns (src/lobby.stet).
+- **Coming back.** A key is accepted exactly when the lobby has it on file, and gives the new
+  connection the seat of the player that it's filed for. That changes no other player, and no game,
+  key, clock or count of missed turns (src/returning.stet).
+- **One connection.** Only the connection that the lobby has down for a player can move, leave or
+  quit for them. A command from any other changes nothing, and its ending changes no player, game
+  or key (src/talk.stet).
 
 ## Where the proofs stop
 - They take as given the numbering of squares and patches, who owns each goat, and the constants,
@@ -72,7 +97,9 @@ grows back after 12 turns. The most coins after 48 turns wins.
   proved safe are checked at run time. So are the rules that only a service that's playing tries a
   move, and that nobody leaves a game that's over.
 - They take as given the deadlines, the counts of missed turns and the time that the referee reads.
-  They don't say when the server ends a connection, which gives up its seat.
+  They don't say when the server ends a connection.
+- They take as given the keys on file, the count of players who are cut off, and that no two
+  connections have the same session id.
 - They don't cover the words of the news, or its delivery.
 
 ## What's only tested
@@ -83,8 +110,12 @@ grows back after 12 turns. The most coins after 48 turns wins.
 - Joining, leaving, the clocks, shutting down and players who act at once, on a simulated network.
   So it's only tested that a silent rival can't hold up a game, that silence costs a seat no sooner
   than the third missed turn, and that a shutdown names no winner.
+- That a key is told only to its player and ends with its seat, that a name is freed when a held
+  seat ends, and that no more than 10,000 are cut off. Keys are 62 bits from the system's random
+  source. Their form and spread are tested, and wrong guesses aren't limited.
 
 src/books.tests plays random games, with and without services that leave, beside separate books
 that are kept from the opening layout and the moves alone. They have to agree on which moves are
 refused, and on every meal, payout, square and leader. Reach is compared with a search of every
-path, and test/many_games.py plays fifty games at once on the built server.
+path. On the built server, test/many_games.py plays fifty games at once, and test/held_seats.py cuts
+off 10,000 players and then one more.

@@ -130,6 +130,7 @@ test "help and the rules fit 80 columns, and a bad line only gets a hint" with s
   with_server(() => {
     arrive("ann")
     expect send("ann", "help\nrules\n").lines().all(line => line.size <= 80)
+    expect send("ann", "rules\n").contains("connect again and type back and the key")
     expect send("ann", "\nmow\n") == "No: that isn't a command. Type help for a list.\n"
     expect send("ann", "pass\n") == "No: you aren't in a game that has begun.\n"
   })

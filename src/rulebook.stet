@@ -29,5 +29,10 @@ pub const text: Text = """
   Stubble turns to grass after {regrowth_turns} turns, so finish a patch before then. Grass
   grows by 1 every {regrowth_turns} turns, and eaten flowers are back after {regrowth_turns}.
 
+  When a game begins you're given a key. Keep it to yourself. If you're cut off,
+  connect again and type back and the key in place of your name. Your seat is
+  held and your goats go on eating, but the clock still runs, and missing {lobby.max_missed_turns}
+  turns in a row loses the seat. Typing leave or quit gives it up at once.
+
   {map.key}
   """
