@@ -1,9 +1,7 @@
 # Notes
 
 ## Open questions
-- **Should one client be able to use up the held seats?** Here the 10,000 are first come, first
-  served. Someone who starts and abandons games can hold them all, and a drop then gives up the
-  seat. A share for each address would stop that, but the ticket gives no such limit.
+None.
 
 ## Rules that must always hold
 1. My goat reaches a square if, and only if, the shortest path from its stake around the sheds and
@@ -25,6 +23,10 @@
     Nobody can work out my key from anything else that they're shown.
 14. Within the limit on held seats, being cut off costs me nothing but the turns that I miss, and
     gains me no time.
+15. A computer plays only its own turn, once, with a move that I could lawfully make in its seat,
+    and its thinking changes nothing in the game.
+16. No game outlasts its last person.
+17. Computers, however many, never cost me a turn or my seat.
 
 ## Other rules
 The game's own rules, as the `rules` command gives them, are in src/rulebook.stet. Besides those:
@@ -38,6 +40,10 @@ The game's own rules, as the `rules` command gives them, are in src/rulebook.ste
   is connected or cut off. Commands and keys ignore case, and a blank line is ignored.
 - Anyone may join any open game. Seats go in the order of joining, and seat 1 moves first. Those
   who are waiting hear nothing until the game begins. `games` lists the 20 newest, newest first.
+- Only the person who has waited longest in a game may add a computer, and only they are answered.
+  Someone who leaves and joins again starts waiting anew. Computers stay when their adder leaves.
+- A command's form is checked first, so `add medium` and `new 2 easy hard` get the same answers
+  wherever they're typed. `new 2 medium` gets the hint for `new`. A refused `new` uses no number.
 - Each garden is random, with four quarters that are alike. Two services start in opposite corners.
   Three leave a corner empty, which gives seats 1 and 3 more room than seat 2.
 - Goats start on ropes of 1.5, with no flowers in reach.
@@ -49,18 +55,26 @@ The game's own rules, as the `rules` command gives them, are in src/rulebook.ste
 - Of equally good squares at the same distance, a goat eats the first in reading order.
 - An eaten bed doesn't stop its patch from being finished, but adds nothing to the price. The odd
   coins of a shared patch aren't paid. A total can be negative, and equal totals share the win.
-- A turn is passed after two minutes. Three such turns in a row lose the seat.
+- A person's turn is passed two minutes after it begins. Three such turns in a row lose the seat.
+- A computer has no clock. It moves within a second on a quiet server. On a busy one, computers
+  think in the order in which their turns came, and one that has to think again keeps its place.
+  Thinking holds up nobody's commands, and no clock.
+- When the turn comes to a computer, nobody is sent the board or a `Waiting for` line. `board` and
+  `back KEY` still show both.
 - `leave`, `quit` and a drop before the game begins give up the seat at once, and for good. That
   service's goats go, its fences and stubble stay, and it can't win. The others keep the same
-  number of rounds, and the last one left wins.
+  number of rounds, and the last one left wins, if that's a person.
+- A game, waiting or begun, ends at once and with no result when its last person gives up or loses
+  their seat. Someone who is cut off still counts as a person in it.
 - A service that has left is still paid for a patch that it trimmed the most of, so the rival who
   finishes that patch gets nothing for it.
 - In a game that has begun, a player whose connection ends for any reason but `quit` or a shutdown
   is cut off. Their seat is held and their goats go on earning. Neither dropping nor coming back
   restarts the turn clock or clears the count of missed turns.
-- At most 10,000 players are cut off at once. Beyond that, a drop gives up the seat.
+- At most 10,000 players are cut off at once, and computers never count among them. Beyond that, a
+  drop gives up the seat.
 - Rivals get no message at a drop or a return, but are shown `Waiting for ann, who is cut off.`
-- Each seat in each game has a new key of 12 lower-case letters and digits, which only its player is
+- Each person in each game has a new key of 12 lower-case letters and digits, which only they are
   told. It works any number of times, until the seat is given up or lost or the game ends.
 - `back KEY` works only at the name prompt, where `back` by itself is a name. It shows the board,
   and missed news isn't replayed.
