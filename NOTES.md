@@ -1,7 +1,19 @@
 # Notes
 
 ## Open questions
-None.
+- **Does easy look one turn ahead, or two?** The ticket's rule is "the most coins at the end of this
+  turn", and that's what is built. Its cases 1 and 3 can't come from that rule. At easy-1's second
+  move in case 1, a pass earns 6 and no move earns more, so it has to pass, but the case has it move
+  a stake to j7. Both cases come out exactly if easy also counts the next turn, as a pass.
+
+  | | The ticket's cases (two turns) | The ticket's rule (one turn) |
+  |-|-|-|
+  | 1: easy-1's moves | pass, Clover j7, Dumpling e4, Dumpling f1 | pass, pass, Clover g7, Dumpling e4 |
+  | 1: easy-1, ann | 311, 241 | 282, 241 |
+  | 3: hard-3, hard-2, easy-1, ann | 265, 259, 247, 243 | 312, 325, 191, 243 |
+
+  I kept to the rule, since it's what players are told and are meant to learn. If the cases are
+  right, set easy's `horizon` in src/computer.stet to 2, and bring its tests and words into line.
 
 ## Rules that must always hold
 1. My goat reaches a square if, and only if, the shortest path from its stake around the sheds and

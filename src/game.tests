@@ -3,7 +3,7 @@ import ./report
 
 const names: List<Text> = ["ann", "bob", "cy", "di"]
 
-fn square(name: Str) -> Square { grid.parse(name) else panic("not a square") }
+pub fn square(name: Str) -> Square { grid.parse(name) else panic("not a square") }
 
 fn pass(edit game: Game) { _ = game.play(game.turn, :pass) }
 
@@ -57,7 +57,7 @@ test "a service that leaves is skipped and can't win, and the last one left does
 
 // A game in a garden of paid stubble, but for `changes`. Each service's first goat is staked in the
 // middle of a patch of the top row, at b2, e2, h2 or k2, and its second is far below it.
-fn game_with(count: SeatCount, changes: [(Str, Cover)]) -> Game {
+pub fn game_with(count: SeatCount, changes: [(Str, Cover)]) -> Game {
   var covers: Covers = [:paid_stubble; grid.square_count]
   for (name, cover) in changes { covers[square(name)] = cover }
   var garden = Garden(covers)
@@ -162,4 +162,38 @@ test "a service that has left still takes a patch's pay from one that trimmed le
   expect game.garden.accounts.map(account => account.total()) == [1, 0, 6, 0]
   expect game.leaders() == [0]
   expect report.turn(game, 0, :pass, outcome).ends_with("neatly finished: cy +6.")
+}
+
+// The garden that the examples of the computers' play are set in.
+const example_rows: List<Text> = [
+  "wvv *ww wvv www",
+  "wvv ##w www wvv",
+  "wwv www vv* vvv",
+  "vw* vvv vwv w#*",
+  "vwv www wwv w#w",
+  "wwv vww wwv www",
+  "www vww wwv vww",
+  "w#w vww www vwv",
+  "*#w vwv vvv *wv",
+  "vvv *vv www vww",
+  "vvw www w## vvw",
+  "www vvw ww* vvw",
+]
+
+// A new game in that garden, with the usual first stakes and ropes.
+pub fn example_game(players: [Text]) -> Game {
+  var covers: Covers = [:shed; grid.square_count]
+  for at, symbol in example_rows.join("").replace(" ", "").bytes {
+    covers[at] = match symbol {
+      'v' => :grass(2)
+      'w' => :grass(3)
+      '*' => :flowers
+      else => :shed
+    }
+  }
+
+  usual = Game(1, players)
+  var garden = Garden(covers)
+  for goat in usual.garden.yard.goats() { garden.bring(goat, usual.garden.yard.tether(goat).stake) }
+  Game { ..usual, garden }
 }
