@@ -70,7 +70,7 @@ pub fn measure(blocked: Blocked, stake: Square, rope: Length) -> Reach {
 fn pay_out(blocked: Blocked, stake: Square, known: Reach, length: Int) -> Reach {
   proved require 1 <= length <= longest
   proved require every square: Square {
-    if known[square] is some(n) { 0 <= n < length }
+    if known[square] is some(n) { 2 * grid.squares_apart(stake, square) <= n < length }
   }
 
   proved require every square: Square {
@@ -80,7 +80,7 @@ fn pay_out(blocked: Blocked, stake: Square, known: Reach, length: Int) -> Reach 
   }
 
   claim every square: Square {
-    if result[square] is some(n) { 0 <= n <= length }
+    if result[square] is some(n) { 2 * grid.squares_apart(stake, square) <= n <= length }
   }
 
   claim every square: Square {
@@ -89,22 +89,47 @@ fn pay_out(blocked: Blocked, stake: Square, known: Reach, length: Int) -> Reach 
     }
   }
 
+  // Every step takes at least 2, so only the squares near the stake need a look.
+  steps = length / 2
+  prove every square: Square {
+    if is_next(blocked, known, square, length) { grid.squares_apart(stake, square) <= steps }
+  }
+
   var reach = known
-  for square in 0..square_count {
-    if known[square] is none and is_one_step_on(blocked, known, square, length) {
-      reach[square] = length
+  for y in max(row(stake) - steps, 0)..min(row(stake) + steps + 1, grid.side) {
+    invariant is_paid_out(blocked, known, reach, length, y * grid.side)
+
+    for x in max(column(stake) - steps, 0)..min(column(stake) + steps + 1, grid.side) {
+      invariant is_paid_out(blocked, known, reach, length, y * grid.side + x)
+
+      square = at(x, y)
+      if known[square] is none and is_one_step_on(blocked, known, square, length) {
+        reach[square] = length
+      }
     }
   }
 
   reach
 }
 
+// Of the squares before `end`, just those that `length` is the first to reach have been added.
+spec fn is_paid_out(blocked: Blocked, known: Reach, reach: Reach, length: Int, end: Int) -> Bool {
+  every square: Square {
+    is_added = square < end and known[square] is none and is_next(blocked, known, square, length)
+    reach[square] == if is_added { length } else { known[square] }
+  }
+}
+
 // Whether a path to one of the square's neighbors leaves enough of `length` for the last step.
-fn is_one_step_on(blocked: Blocked, known: Reach, square: Square, length: Int) -> Bool {
-  claim result == any before: Square {
+spec fn is_next(blocked: Blocked, known: Reach, square: Square, length: Int) -> Bool {
+  any before: Square {
     is_step(blocked, before, square)
       and is_within(known, before, length - step_length(before, square))
   }
+}
+
+fn is_one_step_on(blocked: Blocked, known: Reach, square: Square, length: Int) -> Bool {
+  claim result == is_next(blocked, known, square, length)
 
   x = column(square)
   y = row(square)
