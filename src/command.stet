@@ -1,4 +1,5 @@
 // What a player can type.
+import ./computer { Level }
 import ./game { Direction, Move }
 import ./grid
 import ./herd { Goat }
@@ -9,7 +10,7 @@ pub type Command =
   | help
   | rules
   | games
-  | new_game(SeatCount)
+  | new_game(SeatCount, List<Level>)
   | join(Int)
   | leave
   | quit
@@ -46,7 +47,7 @@ pub fn parse(line: Str) -> Command fails Unreadable {
     ["leave"] => :leave
     ["quit"] => :quit
     ["board"] => :in_game(:board)
-    ["new", ..] => :new_game(seat_count(words) else unreadable("type new 2, new 3 or new 4."))
+    ["new", ..] => parse_new(words[1..]) else unreadable("type new 2, new 3 or new 4.")
     ["join", ..] => :join(number(words) else unreadable("type join and a game's number."))
     ["reach", goat] => :in_game(:reach(parse_goat(goat)))
     ["reach", ..] => unreadable("name a goat, as in: reach alfie")
@@ -59,6 +60,14 @@ pub fn parse(line: Str) -> Command fails Unreadable {
 pub fn parse_back(line: Str) -> Text? {
   words = line.words().list()
   if words is ["back", _, ..] { words[1..].join(" ") } else { none }
+}
+
+// Reads a number of seats, and then the level of each computer.
+fn parse_new(words: [Str]) -> Command? {
+  [count, ..] = words else return none
+  var computers = List<Level>()
+  for word in words[1..] { computers.push(try Level.from_name(word)) }
+  :new_game(try SeatCount.of(try count.to_int()), computers)
 }
 
 fn parse_move(words: [Str], hint_if_unknown: Str) -> Move fails Unreadable {
@@ -92,7 +101,5 @@ fn parse_square(word: Str) -> grid.Square fails Unreadable {
 fn number(words: [Str]) -> Int? {
   if words is [_, word] { word.to_int() } else { none }
 }
-
-fn seat_count(words: [Str]) -> SeatCount? { SeatCount.of(try number(words)) }
 
 fn unreadable(hint: Str) -> never fails Unreadable { fail Unreadable { hint } }

@@ -1,4 +1,5 @@
-expect parse("new 4") == :new_game(4)
+expect parse("new 4") == :new_game(4, [])
+expect parse("new 3 Easy HARD") == :new_game(3, [:easy, :hard])
 expect parse("join 17") == :join(17)
 expect parse("  STAKE  Alfie\tB2 ") == :in_game(:play(:stake(:alfie, 13)))
 expect parse("rope h 2.5") == :in_game(:play(:rope(:hazel, 5)))
@@ -14,6 +15,9 @@ test "a line that's nearly a command is refused" {
     "new",
     "new 1",
     "new 5",
+    "new easy",
+    "new 2 medium",
+    "new 3 easy 2",
     "join",
     "join x",
     "join 99999999999999999999",

@@ -1,10 +1,11 @@
 // The state that all connections share: who is here, their games, and what each has yet to be sent.
 // A change runs on a draft, so if it fails or panics, the state stays as it was.
-part seating, playing, returning
+part seating, playing, returning, thinking
 
-import shared_state { SharedState, Table, Tx, Visitor }
+import shared_state { KeyQueue, SharedState, Table, Tx, Visitor }
 import tasks
 import ./command { Action }
+import ./computer { Level }
 import ./game { Game, Move }
 import ./herd { Seat }
 import ./layout { SeatCount }
@@ -34,13 +35,14 @@ pub data Refused { reason: Text }
 
 type Place = hall | waiting(id: Int) | playing(id: Int, seat: Seat)
 
+// A person. A computer is known only to its own game, so two games can each have an easy-1.
 data Player {
   session_id: Int?,  // none while they're cut off
   place: Place = :hall,
   key: Text? = none,  // for their seat, once its game has begun
 }
 
-// Every game here has a player in it, so the limits on connections and on players who are cut off
+// Every game here has a person in it, so the limits on connections and on players who are cut off
 // bound all the tables.
 pub type Lobby {
   players: Table<Text, Player> = Table(),
@@ -48,6 +50,8 @@ pub type Lobby {
   open_games: Table<Int, OpenGame> = Table(),
   matches: Table<Int, Match> = Table(),
   keys: Table<Text, Text> = Table(),  // the name of each key's player
+  // the games whose computers have yet to start thinking
+  computer_turns: KeyQueue<Int> = KeyQueue(),
   cut_off_count: Size = 0,
   last_id: Int = 0,
   last_session_id: Int = 0,
@@ -59,6 +63,7 @@ fn Lobby.visit_tables(edit self, edit visitor: Visitor) {
   @open_games.visit(edit visitor)
   @matches.visit(edit visitor)
   @keys.visit(edit visitor)
+  @computer_turns.visit(edit visitor)
 }
 
 pub fn new() -> SharedState<Lobby> { shared_state.new(Lobby {}, Lobby.visit_tables) }

@@ -1,4 +1,5 @@
 import random
+import ./game { example_game }
 
 fn Lobby.admit(edit self, name: Name) -> Session { @arrive(name) else panic("the name is taken") }
 
@@ -123,9 +124,15 @@ test "whatever players do, they have one place each, and leave nothing behind" (
   var rng = random.new(seed), state = Lobby {}, tx = Tx.for_test()
   elsewhere = max_cut_off - rng.below(6)  // So many are cut off that the limit is soon reached.
   state.cut_off_count = elsewhere
-  var sessions = List<Session>(), keys = Map<Text, Text>()
+  var sessions = List<Session>(), keys = Map<Text, Text>(), thoughts = List<ComputerTurn>()
   for _ in 0..120 {
     if state.arrive("p{rng.below(5)}") is some(arrived) { sessions.push(arrived) }
+
+    // A computer's thinking may outlast several of the players' commands.
+    if rng.chance(0.6) and state.next_computer_turn() is some(turn) { thoughts.push(turn) }
+    if rng.chance(0.6) and not thoughts.is_empty() {
+      state.play_for_computer(edit tx, thoughts.remove(rng.below(thoughts.size)), :pass)
+    }
 
     // A key that was ever issued works just while its player still has it.
     state.keys.each((key, name) => keys.put(key, name))
@@ -147,7 +154,10 @@ test "whatever players do, they have one place each, and leave nothing behind" (
         }
         2 => draft.depart(edit tx, session)
         _ if not state.is_current(session) => draft.depart(edit tx, session)
-        3 => draft.open_game(edit tx, name, rng.between(2, 4))
+        3 => {
+          computers = List.filled(if rng.chance(0.5) { 0 } else { rng.between(1, 3) }, Level.easy)
+          draft.open_game(edit tx, name, rng.between(2, 4), computers)
+        }
         4..=7 => draft.join(edit tx, name, state.last_id - rng.below(2))
         8 => draft.leave(edit tx, name)
         9 => draft.act(edit tx, name, :play(:pass))
@@ -163,31 +173,50 @@ test "whatever players do, they have one place each, and leave nothing behind" (
     state = draft
     sessions.retain(other => state.outboxes.has(other.id))
     expect_places_to_agree(state)
+    expect_each_computer_turn_once(state, thoughts)
     cut_off = state.players.count((_, player) => player.session_id is none)
     expect state.cut_off_count == elsewhere + cut_off and state.cut_off_count <= max_cut_off
   }
 
   // Once everyone has gone, the referee clears up within three rounds.
   for session in sessions { state.depart(edit tx, session) }
+  for turn in thoughts { state.play_for_computer(edit tx, turn, :pass) }
   for _ in 0..3 * herd.max_seats {
+    while state.next_computer_turn() is some(turn) { state.play_for_computer(edit tx, turn, :pass) }
     now = Clock.monotonic() + turn_time
     for id in state.overdue_games(now) { state.time_out(edit tx, id, now) }
   }
 
   expect state.players.is_empty() and state.open_games.is_empty() and state.matches.is_empty()
   expect state.outboxes.is_empty() and state.keys.is_empty() and state.cut_off_count == elsewhere
+  expect state.computer_turns.is_empty()
 }
+
+// A game that waits for a computer is either in line or being thought about, and no other is.
+fn expect_each_computer_turn_once(state: Lobby, thoughts: [ComputerTurn]) {
+  ids = state.computer_turns.keys()
+    + thoughts.map(turn => turn.id).filter(id => state.matches.has(id))
+  waiting = state.matches.keys_where(
+    (_, under_way) => is_computer(under_way.game.services[under_way.game.turn].name)
+  )
+  expect ids.sorted() == waiting.sorted()
+}
+
+fn is_computer(name: Str) -> Bool { name.has('-') }
 
 fn expect_places_to_agree(state: Lobby) {
   var places = List<(Text, Place)>()
   state.open_games.each((id, open) => {
-    for name in open.names { places.push((name, :waiting(id))) }
+    people = open.entrants.filter(entrant => not is_computer(entrant.name))
+    expect not people.is_empty()
+    for person in people { places.push((person.name, :waiting(id))) }
   })
 
   for id in state.matches.keys() {
     game = state.matches.at(id).game
-    expect not game.is_over()
-    for seat in game.seats() { places.push((game.services[seat].name, :playing(id, seat))) }
+    people = game.seats().filter(seat => not is_computer(game.services[seat].name))
+    expect not game.is_over() and not people.is_empty()
+    for seat in people { places.push((game.services[seat].name, :playing(id, seat))) }
   }
 
   for (name, place) in places { expect state.players.at(name).place == place }
@@ -200,4 +229,186 @@ fn expect_places_to_agree(state: Lobby) {
     if player.key is some(key) { expect state.keys.at(key) == name }
     expect player.session_id is not none or player.place is :playing(_, _)
   })
+}
+
+// Moves game 1, which has just begun, to the garden of the examples, and clears the outboxes.
+fn Lobby.use_example_garden(edit self) {
+  names = @matches.at(1).game.services.map(service => service.name)
+  @matches.at_to_edit(1).game = example_game(names)
+  for name in @players.keys() { _ = @sent_to(name) }
+}
+
+fn Lobby.sent_to(edit self, name: Str) -> Text { @take_outbox(@session_of(name)).text }
+
+fn lobby_with_computers(levels: [Level]) -> Lobby {
+  var state = Lobby {}, tx = Tx.for_test()
+  _ = state.admit("ann")
+  state.open_game(edit tx, "ann", levels.size + 1, levels)
+  state.use_example_garden()
+  state
+}
+
+fn Lobby.finish_thinking(edit self, turn: ComputerTurn) {
+  var tx = Tx.for_test()
+  @play_for_computer(edit tx, turn, computer.choose(turn.game, turn.level))
+}
+
+fn Lobby.begin_thinking(edit self) -> ComputerTurn { @next_computer_turn() else panic("no turn") }
+
+// Plays a person's move, and then the computers' that follow.
+fn Lobby.move(edit self, name: Str, move: Move) {
+  var tx = Tx.for_test()
+  @act(edit tx, name, :play(move))
+  while @next_computer_turn() is some(turn) { @finish_thinking(turn) }
+}
+
+// Ann passes until the game is over. Returns what she's sent in each round.
+fn Lobby.pass_to_the_end(edit self) -> List<Text> {
+  var rounds = List<Text>()
+  while @matches.has(1) {
+    @move("ann", :pass)
+    rounds.push(@sent_to("ann"))
+  }
+
+  expect rounds.all(text => text.count("Coins Panels") == 1 and not text.contains("Waiting for"))
+  rounds
+}
+
+// The ticket's case has 311 for easy-1, which its rule doesn't give. See the question in NOTES.md.
+test "a game against easy" {
+  var state = lobby_with_computers([:easy])
+  rounds = state.pass_to_the_end()
+  expect rounds[0].contains("\neasy-1 passes.\n") and rounds[1].contains("\neasy-1 passes.\n")
+  expect rounds[2].contains("\neasy-1 moves Clover's stake to g7.\n")
+  expect rounds[3].contains("\neasy-1 moves Dumpling's stake to e4.\n")
+  expect rounds[23].ends_with("""
+      easy-1: 202 for grass + 80 for patches - 0 in fines = 282
+      ann: 97 for grass + 144 for patches - 0 in fines = 241
+    easy-1 wins!
+    To play again, type games or new 2.
+
+    """)
+}
+
+test "a game against hard" {
+  set_time_limit(120s)
+  var state = lobby_with_computers([:hard])
+  rounds = state.pass_to_the_end()
+  expect rounds[0].starts_with("""
+    ann passes.
+      Alfie trims a2 (+3). Bramble trims e5 (+3).
+      Clover trims k10 (+3). Dumpling trims h8 (+3).
+    hard-1 puts a fence panel across from a3.
+      Alfie trims a1 (+3). Bramble trims d5 (+3).
+      Clover trims l11 (+3). Dumpling trims h7 (+3).
+
+    """)
+  expect rounds[0].contains("\n2 hard-1           12      2  Clover")
+  expect rounds[0].ends_with("\nRound 2 of 24. Your turn: stake, rope, fence or pass.\n")
+  expect rounds[1].contains("\nhard-1 puts a fence panel across from d6.\n")
+  expect rounds[2].contains("\nhard-1 sets Dumpling's rope to 2.\n")
+  expect rounds[3].contains("\nhard-1 sets Clover's rope to 2.\n")
+  expect rounds[23].contains("  hard-1: 257 for grass + 146 for patches - 32 in fines = 371\n")
+  expect rounds[23].contains(" = 70\nhard-1 wins!\n")
+}
+
+// The ticket's case has other totals for the computers, for the same reason as the game against
+// easy.
+test "a game against three computers" {
+  set_time_limit(120s)
+  var state = lobby_with_computers([:easy, :hard, :hard])
+  rounds = state.pass_to_the_end()
+  expect rounds[0].lines().filter(line => line.starts_with("easy") or line.starts_with("hard"))
+    == ["easy-1 passes.", "hard-2 sets Edna's rope to 2.", "hard-3 sets Hazel's rope to 2."]
+  expect rounds.size == 12 and rounds[11].contains("""
+      hard-2: 160 for grass + 173 for patches - 8 in fines = 325
+      hard-3: 175 for grass + 161 for patches - 24 in fines = 312
+      ann: 99 for grass + 144 for patches - 0 in fines = 243
+      easy-1: 131 for grass + 60 for patches - 0 in fines = 191
+    hard-2 wins!
+    """)
+}
+
+test "while a computer thinks, the board waits for it, and nobody runs out of time" {
+  var state = lobby_with_computers([:hard]), tx = Tx.for_test()
+  state.act(edit tx, "ann", :play(:pass))
+  expect state.sent_to("ann").lines().size == 3
+  turn = state.begin_thinking()
+  _ = tasks.sleep(1h)
+  expect state.overdue_games(Clock.monotonic()) == []
+  state.time_out(edit tx, 1, Clock.monotonic())
+  expect state.sent_to("ann") == "" and state.matches.at(1).game == turn.game
+  state.act(edit tx, "ann", :board)
+  expect state.sent_to("ann").ends_with("\nRound 1 of 24. Waiting for hard-1.\n")
+  expect state.act(edit tx, "ann", :play(:pass)) fails Refused { reason: "it isn't your turn." }
+
+  state.finish_thinking(turn)
+  expect state.overdue_games(Clock.monotonic() + 119s) == []
+  expect state.overdue_games(Clock.monotonic() + 120s) == [1]
+}
+
+test "a computer's move is played once, even if the next turn is a computer's too" {
+  var state = lobby_with_computers([:easy, :easy])
+  var tx = Tx.for_test()
+  state.act(edit tx, "ann", :play(:pass))
+  turn = state.begin_thinking()
+  for _ in 0..2 { state.finish_thinking(turn) }
+  expect state.matches.at(1).game.turn == 2
+
+  state.finish_thinking(state.begin_thinking())
+  state.finish_thinking(turn)
+  expect state.matches.at(1).game.turn == 0 and state.next_computer_turn() is none
+}
+
+test "a game ends with its last person, whether its computer is in line or thinking" {
+  var state = lobby_with_computers([:hard, :hard]), tx = Tx.for_test()
+  state.act(edit tx, "ann", :play(:pass))
+  _ = state.sent_to("ann")
+  thought = if each(false, true) { state.next_computer_turn() } else { none }
+  state.leave(edit tx, "ann")
+  if thought is some(turn) { state.finish_thinking(turn) }
+  expect state.sent_to("ann") == "You've left the game.\n"
+  expect state.matches.is_empty() and state.next_computer_turn() is none
+}
+
+test "computers think in the order that their turns came, and one that thinks again goes first" {
+  var state = Lobby {}, tx = Tx.for_test()
+  for name in ["ann", "bob", "cy", "di"] { _ = state.admit(name) }
+  state.open_game(edit tx, "ann", 3, [:easy])
+  state.join(edit tx, "bob", 1)
+  for name in ["cy", "di"] { state.open_game(edit tx, name, 3, [:easy, :easy]) }
+  for name in ["ann", "di", "cy"] { state.act(edit tx, name, :play(:pass)) }
+
+  interrupted = state.begin_thinking()
+  state.leave(edit tx, "bob")
+  state.finish_thinking(interrupted)
+  var ids = List<Int>()
+  while state.next_computer_turn() is some(turn) {
+    ids.push(turn.id)
+    state.finish_thinking(turn)
+  }
+
+  expect ids == [1, 3, 2, 3, 2]
+}
+
+test "a computer plays for the game as it stands, if someone leaves while it thinks" {
+  var state = Lobby {}, tx = Tx.for_test()
+  for name in ["ann", "bob"] { _ = state.admit(name) }
+  state.open_game(edit tx, "ann", 3, [:hard])
+  state.join(edit tx, "bob", 1)
+  state.use_example_garden()
+  state.act(edit tx, "ann", :play(:pass))
+  interrupted = state.begin_thinking()
+  _ = state.sent_to("bob")
+
+  state.leave(edit tx, "ann")
+  var expected = copy state.matches.at(1).game
+  best = computer.choose(expected, :hard)
+  expect best != computer.choose(interrupted.game, :hard)
+  state.finish_thinking(interrupted)
+  expect state.sent_to("bob") == "ann has left, and taken their goats home.\n"
+
+  state.finish_thinking(state.begin_thinking())
+  _ = expected.play(1, best)
+  expect state.matches.at(1).game == expected
 }

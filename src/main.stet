@@ -6,14 +6,22 @@ import cli
 import net
 import tasks
 import server/listener
+import ./computer
 import ./game
 import ./lobby { Shared }
 import ./referee
 import ./talk
+import ./thinkers
 
-// Every move comes from a player or from the referee, whose claims say what each may play.
-claim never uses game.Game.play except [lobby.Lobby.play]
-claim never uses lobby.Lobby.play except [lobby.Lobby.act, lobby.Lobby.time_out]
+// Every move comes from a player, the referee or a computer, whose claims say what each may play.
+// A computer also tries moves as it chooses, but can only read the game that it's given.
+claim never uses game.Game.play except [lobby.Lobby.play, computer.choose]
+
+claim never uses lobby.Lobby.play except [
+  lobby.Lobby.act,
+  lobby.Lobby.time_out,
+  lobby.Lobby.play_for_computer,
+]
 
 // Likewise, a seat is lost only by leaving, by quitting, by disconnecting or to the referee.
 claim never uses game.Game.withdraw except [lobby.Lobby.withdraw]
@@ -46,7 +54,7 @@ fn main() {
       port => Console.line("listening on {address.line_with_port(port)}"),
       connection => talk.handle_connection(edit connection),
       talk.send_goodbye,
-      background: referee.keep_time,
+      background: () => { _ = tasks.all(referee.keep_time, thinkers.play_turns) },
     )
     if not has_listened { tasks.quit(1) }
   }

@@ -8,14 +8,30 @@ pub const max_missed_turns = 3  // A player who misses this many in a row loses 
 
 data Match {
   game: Game,
-  deadline: MonotonicTime,  // for the turn that's being played
+  levels: [Level?; herd.max_seats],  // of the computers, by seat
+  deadline: MonotonicTime,           // for the turn that's being played, if it's a person's
   missed_turns: [Int; herd.max_seats] = [0; herd.max_seats],
 }
 
-fn Lobby.start_match(edit self, edit tx: Tx, id: Int, names: [Text]) {
-  game = Game(u64(Random.below(1 << 62)), names)
-  @matches.put(id, Match { game, deadline: Clock.monotonic() + turn_time })
-  for seat, name in names {
+// The seats of the people who are still playing, cut off or not.
+fn Match.people(self) -> List<Seat> { @game.seats().filter(seat => @levels[seat] is none) }
+
+// Returns none if it's a person's turn, or the game is over.
+fn Match.computer_to_move(self) -> Level? {
+  if @game.is_over() { none } else { @levels[@game.turn] }
+}
+
+fn Match.is_overdue(self, now: MonotonicTime) -> Bool {
+  @deadline <= now and @levels[@game.turn] is none
+}
+
+fn Lobby.start_match(edit self, edit tx: Tx, id: Int, entrants: [Entrant]) {
+  game = Game(u64(Random.below(1 << 62)), entrants.map(entrant => entrant.name))
+  var levels: [Level?; herd.max_seats] = [none; herd.max_seats]
+  for seat, entrant in entrants { levels[seat] = entrant.level }
+  @matches.put(id, Match { game, levels, deadline: Clock.monotonic() + turn_time })
+  for seat in @matches.at(id).people() {
+    name = entrants[seat].name
     @players.at_to_edit(name).place = :playing(id, seat)
     goats = herd.owned_by(seat).map(goat => copy goat.title).join(" and ")
     @tell(edit tx, name, "Game {id} begins. You're service {seat + 1}, with {goats}.")
@@ -49,11 +65,14 @@ pub fn Lobby.act(edit self, edit tx: Tx, name: Str, action: Action) fails Refuse
 }
 
 fn Lobby.board(self, id: Int, viewer: Seat) -> Text {
-  game = @matches.at(id).game
-  report.board(game, viewer, @is_mover_cut_off(game))
+  under_way = @matches.at(id)
+  report.board(under_way.game, viewer, @is_mover_cut_off(under_way))
 }
 
-fn Lobby.is_mover_cut_off(self, game: Game) -> Bool { @is_cut_off(game.services[game.turn].name) }
+fn Lobby.is_mover_cut_off(self, under_way: Match) -> Bool {
+  game = under_way.game
+  under_way.levels[game.turn] is none and @is_cut_off(game.services[game.turn].name)
+}
 
 fn Lobby.play(edit self, edit tx: Tx, id: Int, seat: Seat, move: Move) {
   // The move is played once, in that game, and the news is written from what came of it.
@@ -80,7 +99,7 @@ fn Lobby.play(edit self, edit tx: Tx, id: Int, seat: Seat, move: Move) {
 }
 
 pub fn Lobby.overdue_games(self, now: MonotonicTime) -> List<Int> {
-  @matches.keys_where((_, under_way) => under_way.deadline <= now)
+  @matches.keys_where((_, under_way) => under_way.is_overdue(now))
 }
 
 // Passes for a player whose time is up, unless the game has moved on since it was found overdue.
@@ -99,7 +118,7 @@ pub fn Lobby.time_out(edit self, edit tx: Tx, id: Int, now: MonotonicTime) {
   }
 
   edit under_way = @matches.get_to_edit(id) else return
-  if now < under_way.deadline { return }
+  if not under_way.is_overdue(now) { return }
 
   seat = under_way.game.turn
   name = copy under_way.game.services[seat].name
@@ -131,17 +150,22 @@ fn Lobby.withdraw(edit self, edit tx: Tx, id: Int, seat: Seat) {
   is_over = game.is_over()
 
   @unseat(name)
+  if @matches.at(id).people().is_empty() { return @end_match(id) }
   @announce(edit tx, id, "{name} has left, and taken their goats home.")
   if was_their_turn or is_over { @begin_turn(edit tx, id) }
 }
 
-// Starts the clock and shows everyone the board. If the game is over, that ends it.
+// A computer's turn just joins the line. Otherwise this starts the clock and shows everyone the
+// board, and if the game is over, that ends it.
 fn Lobby.begin_turn(edit self, edit tx: Tx, id: Int) {
+  if @is_waiting_for_computer(id) { return @queue_computer_turn(edit tx, id) }
+
   @matches.at_to_edit(id).deadline = Clock.monotonic() + turn_time
-  game = copy @matches.at(id).game
+  under_way = copy @matches.at(id)
+  game = under_way.game
   picture = report.picture(game, game.garden)  // Drawing it is most of a turn's work.
-  is_mover_cut_off = @is_mover_cut_off(game)
-  for seat in game.seats() {
+  is_mover_cut_off = @is_mover_cut_off(under_way)
+  for seat in under_way.people() {
     name = game.services[seat].name
     @tell(edit tx, name, "{picture}\n{report.status(game, seat, is_mover_cut_off)}")
     if game.is_over() {
@@ -150,11 +174,15 @@ fn Lobby.begin_turn(edit self, edit tx: Tx, id: Int) {
     }
   }
 
-  if game.is_over() { @matches.remove(id) }
+  if game.is_over() { @end_match(id) }
+}
+
+fn Lobby.end_match(edit self, id: Int) {
+  @matches.remove(id)
+  @computer_turns.remove(id)
 }
 
 fn Lobby.announce(edit self, edit tx: Tx, id: Int, text: Str) {
-  for service in copy @matches.at(id).game.services {
-    if not service.has_left { @tell(edit tx, service.name, text) }
-  }
+  services = copy @matches.at(id).game.services
+  for seat in @matches.at(id).people() { @tell(edit tx, services[seat].name, text) }
 }

@@ -3,7 +3,16 @@ part of lobby
 
 const max_listed = 20
 
-data OpenGame { seat_count: SeatCount, names: List<Text> = [] }
+// A person, or if it has a level, a computer.
+data Entrant { name: Text, level: Level? = none }
+
+data OpenGame { seat_count: SeatCount, entrants: List<Entrant> = [] }
+
+// No person's name has a hyphen, so nobody can pass for a computer.
+fn OpenGame.add_computer(edit self, level: Level) {
+  number = @entrants.count(entrant => entrant.level is not none) + 1
+  @entrants.push(Entrant { name: "{level.name}-{number}", level })
+}
 
 pub fn Lobby.list_games(self) -> Text {
   ids = @open_games.keys().sorted().reversed()
@@ -18,30 +27,54 @@ pub fn Lobby.list_games(self) -> Text {
 
 fn Lobby.describe_open(self, id: Int) -> Text {
   open = @open_games.at(id)
-  "Game {id} has {open.names.join(", ")}, and needs {open.seat_count - open.names.size} more."
+  names = open.entrants.map(entrant => entrant.name)
+  "Game {id} has {names.join(", ")}, and needs {open.seat_count - names.size} more."
 }
 
-pub fn Lobby.open_game(edit self, edit tx: Tx, name: Str, seat_count: SeatCount) fails Refused {
+pub fn Lobby.open_game(
+  edit self,
+  edit tx: Tx,
+  name: Str,
+  seat_count: SeatCount,
+  computers: [Level] = [],
+) fails Refused {
+  if computers.size >= seat_count {
+    room = (seat_count - 1).with_noun("computer", "computers")
+    fail Refused { reason: "a game for {seat_count} has room for {room}." }
+  }
+
   @last_id += 1
-  @open_games.put(@last_id, OpenGame { seat_count })
-  @join(edit tx, name, @last_id)
+  id = @last_id
+  @open_games.put(id, OpenGame { seat_count })
+  @seat_person(name, id)
+  for level in computers { @open_games.at_to_edit(id).add_computer(level) }
+  @start_or_wait(edit tx, name, id)
 }
 
-// Those who are waiting aren't told who comes and goes, or a stranger could flood their outboxes.
 pub fn Lobby.join(edit self, edit tx: Tx, name: Str, id: Int) fails Refused {
+  @seat_person(name, id)
+  @start_or_wait(edit tx, name, id)
+}
+
+fn Lobby.seat_person(edit self, name: Str, id: Int) fails Refused {
   if @players.at(name).place is not :hall {
     fail Refused { reason: "you're in a game already. Type leave first." }
   }
 
   edit open = @open_games.get_to_edit(id)
     else fail Refused { reason: "game {id} isn't waiting for players." }
-  open.names.push(name)
-  if open.names.size == open.seat_count {
-    names = copy open.names
+  open.entrants.push(Entrant { name })
+  @players.at_to_edit(name).place = :waiting(id)
+}
+
+// Starts a game that's full, or else answers the player who has just filled a seat in it. Others
+// who are waiting aren't told who comes and goes, or a stranger could flood their outboxes.
+fn Lobby.start_or_wait(edit self, edit tx: Tx, name: Str, id: Int) {
+  open = copy @open_games.at(id)
+  if open.entrants.size == open.seat_count {
     @open_games.remove(id)
-    @start_match(edit tx, id, names)
+    @start_match(edit tx, id, open.entrants)
   } else {
-    @players.at_to_edit(name).place = :waiting(id)
     @tell(edit tx, name, "{@describe_open(id)}\nOthers can type: join {id}")
   }
 }
@@ -74,8 +107,9 @@ fn Lobby.vacate(edit self, edit tx: Tx, name: Str, place: Place) {
     :hall => {}
     :waiting(id) => {
       @players.at_to_edit(name).place = :hall
-      @open_games.at_to_edit(id).names.retain(other => other != name)
-      if @open_games.at(id).names.is_empty() { @open_games.remove(id) }
+      edit entrants = @open_games.at_to_edit(id).entrants
+      entrants.retain(other => other.name != name)
+      if entrants.all(other => other.level is not none) { @open_games.remove(id) }
     }
     :playing(id, seat) => @withdraw(edit tx, id, seat)
   }

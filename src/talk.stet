@@ -80,7 +80,7 @@ fn obey(edit state: Lobby, edit tx: Tx, session: Session, request: Command, is_d
     :help => state.tell(edit tx, name, command.help)
     :rules => state.tell(edit tx, name, rulebook.text)
     :games => state.tell(edit tx, name, state.list_games())
-    :new_game(seat_count) => state.open_game(edit tx, name, seat_count)
+    :new_game(seat_count, computers) => state.open_game(edit tx, name, seat_count, computers)
     :join(id) => state.join(edit tx, name, id)
     :leave => state.leave(edit tx, name)
     :quit if is_draining => state.dismiss(edit tx, name, "Goodbye.")  // Nobody is to win by it.

@@ -1,0 +1,39 @@
+// The computers' turns, which wait in one line. A computer thinks about a copy of its game, and
+// the lobby goes on with other things meanwhile.
+part of lobby
+
+pub const computer_turn_came = tasks.Notify.new()
+
+// What a computer has to think about: game `id`, as it stood when the thinking began.
+pub data ComputerTurn { id: Int, game: Game, level: Level }
+
+// Puts a game at the back of the line, if it's waiting for a computer.
+pub fn Lobby.queue_computer_turn(edit self, edit tx: Tx, id: Int) {
+  if not @is_waiting_for_computer(id) { return }
+  @computer_turns.push_back(id)
+  tx.wake_all(computer_turn_came)
+}
+
+// Takes the turn that has waited longest out of the line.
+pub fn Lobby.next_computer_turn(edit self) -> ComputerTurn? {
+  id = try @computer_turns.pop_front()
+  under_way = @matches.at(id)
+  level = under_way.computer_to_move() else panic("a person's turn is in the computers' line")
+  ComputerTurn { id, game: under_way.game, level }
+}
+
+// Plays the move that a computer chose. If someone has left since it began to think, it thinks
+// again instead, ahead of the others.
+pub fn Lobby.play_for_computer(edit self, edit tx: Tx, turn: ComputerTurn, move: Move) {
+  if not @is_waiting_for_computer(turn.id) { return }
+  if @matches.at(turn.id).game != turn.game {
+    @computer_turns.push_front(turn.id)
+    return tx.wake_all(computer_turn_came)
+  }
+
+  @play(edit tx, turn.id, turn.game.turn, move) catch _ { panic("a computer's move was refused") }
+}
+
+fn Lobby.is_waiting_for_computer(self, id: Int) -> Bool {
+  @matches.get(id) is some(under_way) and under_way.computer_to_move() is not none
+}
