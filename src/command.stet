@@ -12,6 +12,7 @@ pub type Command =
   | games
   | new_game(SeatCount, List<Level>)
   | join(Int)
+  | add(Level)
   | leave
   | quit
   | in_game(Action)
@@ -49,6 +50,7 @@ pub fn parse(line: Str) -> Command fails Unreadable {
     ["board"] => :in_game(:board)
     ["new", ..] => parse_new(words[1..]) else unreadable("type new 2, new 3 or new 4.")
     ["join", ..] => :join(number(words) else unreadable("type join and a game's number."))
+    ["add", ..] => :add(level(words) else unreadable("type add easy or add hard."))
     ["reach", goat] => :in_game(:reach(parse_goat(goat)))
     ["reach", ..] => unreadable("name a goat, as in: reach alfie")
     ["try", ..] => :in_game(:preview(parse_move(words[1..], "give a move, as in: try rope a 3")))
@@ -100,6 +102,11 @@ fn parse_square(word: Str) -> grid.Square fails Unreadable {
 // The number that follows a command, if that's all there is.
 fn number(words: [Str]) -> Int? {
   if words is [_, word] { word.to_int() } else { none }
+}
+
+// The level that follows a command, if that's all there is.
+fn level(words: [Str]) -> Level? {
+  if words is [_, word] { Level.from_name(word) } else { none }
 }
 
 fn unreadable(hint: Str) -> never fails Unreadable { fail Unreadable { hint } }

@@ -1,5 +1,6 @@
 expect parse("new 4") == :new_game(4, [])
 expect parse("new 3 Easy HARD") == :new_game(3, [:easy, :hard])
+expect parse("Add HARD") == :add(:hard)
 expect parse("join 17") == :join(17)
 expect parse("  STAKE  Alfie\tB2 ") == :in_game(:play(:stake(:alfie, 13)))
 expect parse("rope h 2.5") == :in_game(:play(:rope(:hazel, 5)))
@@ -21,6 +22,9 @@ test "a line that's nearly a command is refused" {
     "join",
     "join x",
     "join 99999999999999999999",
+    "add",
+    "add medium",
+    "add easy hard",
     "try",
     "try try pass",
     "try board",
@@ -41,7 +45,9 @@ test "a line that's nearly a command is refused" {
 }
 
 test "no argument causes a panic, or comes back in a hint" (first: Text, second: Text) {
-  for verb in ["", "new", "join", "reach", "stake", "rope", "rope a", "fence", "try stake a"] {
+  for verb in [
+    "", "new", "new 3", "join", "add", "reach", "stake", "rope", "rope a", "fence", "try stake a",
+  ] {
     for line in ["{verb} {first}", "{verb} {first} {second}\u{1b}"] {
       _ = parse(line) catch e { expect e.hint.bytes.all(byte => byte is ' '..='~') }
     }

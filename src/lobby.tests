@@ -147,7 +147,7 @@ test "whatever players do, they have one place each, and leave nothing behind" (
     name = session.name
     var draft = copy state
     {
-      match rng.below(11) {
+      match rng.below(12) {
         0..=1 => {
           now = Clock.monotonic() + turn_time
           for id in state.overdue_games(now) { draft.time_out(edit tx, id, now) }
@@ -161,6 +161,7 @@ test "whatever players do, they have one place each, and leave nothing behind" (
         4..=7 => draft.join(edit tx, name, state.last_id - rng.below(2))
         8 => draft.leave(edit tx, name)
         9 => draft.act(edit tx, name, :play(:pass))
+        10 => draft.add_computer(edit tx, name, :hard)
         else => {
           draft.quit(edit tx, name)
           draft.depart(edit tx, session)
@@ -411,4 +412,31 @@ test "a computer plays for the game as it stands, if someone leaves while it thi
   state.finish_thinking(state.begin_thinking())
   _ = expected.play(1, best)
   expect state.matches.at(1).game == expected
+}
+
+test "a game goes on with one person and a computer, which ignores a rival who has left" {
+  set_time_limit(120s)
+  var state = Lobby {}, tx = Tx.for_test()
+  for name in ["ann", "bob"] { _ = state.admit(name) }
+  state.open_game(edit tx, "ann", 3)
+  state.join(edit tx, "bob", 1)
+  state.add_computer(edit tx, "ann", :hard)
+  state.use_example_garden()
+  for move in [Move.rope(:alfie, 12), :rope(:bramble, 12), :pass, :pass, :pass, :pass] {
+    state.move("ann", move)
+    state.move("bob", :pass)
+  }
+
+  expect state.matches.at(1).game.garden.accounts[1].total() == 57
+  state.leave(edit tx, "bob")
+  expect state.sent_to("ann").ends_with("""
+    Round 7 of 16. Your turn: stake, rope, fence or pass.
+    bob has left, and taken their goats home.
+
+    """)
+  expect state.pass_to_the_end()[9].contains("""
+      hard-1: 168 for grass + 122 for patches - 0 in fines = 290
+      ann: 170 for grass + 0 for patches - 112 in fines = 58
+    hard-1 wins!
+    """)
 }

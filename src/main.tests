@@ -770,3 +770,57 @@ test "a shutdown in a game against a computer names no winner" with scenarios {
     expect reply.ends_with("The server is shutting down. Goodbye.\n") and not reply.contains(" win")
   })
 }
+
+test "the person who has waited longest may add computers, until the game is full" with scenarios {
+  with_server(() => {
+    for name in ["ann", "bob"] { arrive(name) }
+    expect send("ann", "add easy\n") == "No: you aren't waiting for a game to begin.\n"
+    expect send("ann", "new 2 easy hard\n") == "No: a game for 2 has room for 1 computer.\n"
+    expect send("ann", "new 3 easy easy easy\n") == "No: a game for 3 has room for 2 computers.\n"
+    expect send("ann", "new 4 easy\n")
+      == "Game 1 has ann, easy-1, and needs 2 more.\nOthers can type: join 1\n"
+    expect send("ann", "add\nadd medium\n") == "No: type add easy or add hard.\n".repeat(2)
+    _ = send("bob", "join 1\n")
+    expect send("bob", "add hard\n") == "No: only ann can add a computer.\n"
+    expect send("ann", "leave\n") == "You've left the game.\n"
+    expect send("bob", "add hard\n")
+      == "Game 1 has easy-1, bob, hard-2, and needs 1 more.\nOthers can type: join 1\n"
+
+    opening = send("bob", "add easy\n")
+    expect opening.starts_with("Game 1 begins. You're service 2, with Clover and Dumpling.\n")
+    (before, after) = opening.cut_text("\neasy-1 ")
+    expect not before.contains("Coins Panels") and not opening.contains("Waiting for")
+    expect after is some(rest) and rest.count("Coins Panels") == 1 and rest.contains("\n4 easy-3 ")
+    expect opening.ends_with("Round 1 of 12. Your turn: stake, rope, fence or pass.\n")
+    expect send("bob", "add easy\n") == "No: you aren't waiting for a game to begin.\n"
+  })
+}
+
+test "someone who leaves and joins again has no longer waited longest" with scenarios {
+  with_server(() => {
+    for name in ["ann", "bob"] { arrive(name) }
+    _ = send("ann", "new 4\n")
+    _ = send("bob", "join 1\n")
+    expect send("ann", "leave\njoin 1\nadd easy\n").ends_with("No: only bob can add a computer.\n")
+    expect send("bob", "add easy\n").starts_with("Game 1 has bob, ann, easy-1, and needs 1 more.")
+    expect receive("ann") == ""
+  })
+}
+
+test "of a computer and a person who take the last seat at once, one gets it" with scenarios {
+  with_server(() => {
+    for name in ["ann", "bob"] { arrive(name) }
+    _ = send("ann", "new 2\n")
+    (added, joined) = simulate(only: [], () => {
+      tasks.all(() => send("ann", "add easy\n"), () => send("bob", "join 1\n"))
+    })
+
+    expect added.starts_with("Game 1 begins.")
+    if added.contains("easy-1") {
+      expect joined == "No: game 1 isn't waiting for players.\n"
+    } else {
+      expect joined.starts_with("Game 1 begins.")
+      expect added.ends_with("No: you aren't waiting for a game to begin.\n")
+    }
+  })
+}

@@ -8,6 +8,11 @@ data Entrant { name: Text, level: Level? = none }
 
 data OpenGame { seat_count: SeatCount, entrants: List<Entrant> = [] }
 
+// The name of the person who has waited longest, or none if only computers are left.
+fn OpenGame.first_person(self) -> Text? {
+  @entrants.first_where(entrant => entrant.level is none)?.name
+}
+
 // No person's name has a hyphen, so nobody can pass for a computer.
 fn OpenGame.add_computer(edit self, level: Level) {
   number = @entrants.count(entrant => entrant.level is not none) + 1
@@ -53,6 +58,16 @@ pub fn Lobby.open_game(
 
 pub fn Lobby.join(edit self, edit tx: Tx, name: Str, id: Int) fails Refused {
   @seat_person(name, id)
+  @start_or_wait(edit tx, name, id)
+}
+
+pub fn Lobby.add_computer(edit self, edit tx: Tx, name: Str, level: Level) fails Refused {
+  :waiting(id) = @players.at(name).place
+    else fail Refused { reason: "you aren't waiting for a game to begin." }
+  edit open = @open_games.at_to_edit(id)
+  first = open.first_person() else panic("a game outlasted its last person")
+  if first != name { fail Refused { reason: "only {first} can add a computer." } }
+  open.add_computer(level)
   @start_or_wait(edit tx, name, id)
 }
 
@@ -107,9 +122,8 @@ fn Lobby.vacate(edit self, edit tx: Tx, name: Str, place: Place) {
     :hall => {}
     :waiting(id) => {
       @players.at_to_edit(name).place = :hall
-      edit entrants = @open_games.at_to_edit(id).entrants
-      entrants.retain(other => other.name != name)
-      if entrants.all(other => other.level is not none) { @open_games.remove(id) }
+      @open_games.at_to_edit(id).entrants.retain(other => other.name != name)
+      if @open_games.at(id).first_person() is none { @open_games.remove(id) }
     }
     :playing(id, seat) => @withdraw(edit tx, id, seat)
   }

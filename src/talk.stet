@@ -82,6 +82,7 @@ fn obey(edit state: Lobby, edit tx: Tx, session: Session, request: Command, is_d
     :games => state.tell(edit tx, name, state.list_games())
     :new_game(seat_count, computers) => state.open_game(edit tx, name, seat_count, computers)
     :join(id) => state.join(edit tx, name, id)
+    :add(level) => state.add_computer(edit tx, name, level)
     :leave => state.leave(edit tx, name)
     :quit if is_draining => state.dismiss(edit tx, name, "Goodbye.")  // Nobody is to win by it.
     :quit => state.quit(edit tx, name)
