@@ -7,8 +7,9 @@ ropes and put down fences so that your goats trim the lawn and miss the flowers.
     tmp/main --listen 127.0.0.1:9000
 
 Each player connects with a line-by-line client, such as `nc 127.0.0.1 9000` or telnet, and types a
-name. One types `new 2`, and the other `join 1`. There are no accounts, and the traffic is
-plain text, including the keys below. `rules` and `help` explain the rest.
+name. One types `new 2`, and the other `join 1`. To play alone, type `new 2 easy`. There are no
+accounts, and the traffic is plain text, including the keys below. `rules` and `help` explain the
+rest.
 
 | On your turn | |
 |-|-|
@@ -33,6 +34,27 @@ A mouthful of grass pays its height, from 1 to 3, and one of flowers costs 8. A 
 all trimmed pays 2 a square, and 8 for each bed in bloom, to whoever trimmed the most of it. Grass
 grows back after 12 turns. The most coins after 48 turns wins.
 
+## Computers
+`new 3 easy hard` opens a game with two computers in it, named `easy-1` and `hard-2`. While a game
+waits, the person who has been there longest can type `add easy` or `add hard` to fill its next
+seat. A computer is paid and fined like anyone, and can win. There's no chance in how it plays:
+
+- **Easy** weighs a pass and every lawful stake move, and takes the one that leaves it the most
+  coins at the end of this turn. NOTES.md has an open question about this.
+- **Hard** weighs every lawful move. It supposes that everyone then passes, until eight turns have
+  been played, counting this one, or the game ends. It takes the move with the highest figure for
+  its own coins less those of its richest rival who's still playing.
+- Of equal moves, both prefer pass, then stake, rope and fence. Then comes the first goat, the first
+  square in reading order, the shorter rope, and across before down.
+
+A computer moves by itself, and has no clock and no key. If someone leaves while it's thinking, it
+thinks again. On a busy server, computers wait in one line. You're told of their moves as of
+anyone's, but are sent the board only when the turn comes to a person, whose two minutes start then,
+or the game ends.
+
+A game goes on while it has a person, even one who is cut off, and at least one rival. When its last
+person leaves, quits or loses the seat, it ends at once with no result. So does one that's waiting.
+
 ## Coming back
 When a game begins, each player alone is given a key:
 
@@ -46,7 +68,7 @@ has the key can do this, so keep it to yourself.
 The clock doesn't stop: a turn is passed after two minutes, and the third in a row loses the seat.
 You can win while you're cut off. The key works until you leave, quit or lose the seat, or the game
 ends. The server holds seats for up to 10,000 players at once, and beyond that a drop gives up the
-seat.
+seat. Held seats are first come, first served, so one client can use them all.
 
 ## What's proved
 `Game.play` (src/game.stet) plays a whole turn, and most of these are claims on it.

@@ -22,10 +22,14 @@ pub type Action = play(Move) | preview(Move) | board | reach(Goat)
 // The hint never quotes the line, which may hold anything.
 pub data Unreadable { hint: Text }
 
+pub const computer_hint = "To play the computer, type new 2 easy."
+
 pub const help = """
   games                  lists the games that are waiting for players
   new 2                  opens a game for 2, 3 or 4, which starts once it's full
+  new 3 easy hard        opens a game with those computers in it
   join 7                 takes a seat in game 7
+  add easy               seats a computer, easy or hard, while your game waits
   On your turn, one of:
     stake alfie d4       moves a goat's stake (or for short: stake a d4)
     rope alfie 2.5       sets its rope, from 1 to 6 in halves

@@ -136,6 +136,19 @@ test "help and the rules fit 80 columns, and a bad line only gets a hint" with s
   })
 }
 
+test "a newcomer is told how to play the computer" with scenarios {
+  with_server(() => {
+    hint = "To play the computer, type new 2 easy.\n"
+    expect send("ann", "ann\n")
+      .ends_with("Hello, ann. Type games to find a game, new 2 to open one, rules or help.\n{hint}")
+    no_games = "No game is waiting for players. Type new 2, new 3 or new 4.\n{hint}"
+    expect send("ann", "games\n") == no_games
+    expect send("ann", "new 3 hard\nleave\ngames\n").ends_with("You've left the game.\n{no_games}")
+    expect send("ann", "help\n").contains("add easy")
+    expect send("ann", "rules\n").contains("everyone then passes, until 8 turns")
+  })
+}
+
 test "a game is listed until it's full, and then it begins" with scenarios {
   with_server(() => {
     for name in ["ann", "bob", "cy"] { arrive(name) }

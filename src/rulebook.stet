@@ -1,4 +1,5 @@
 // The rules, as a player reads them.
+import ./computer { Level }
 import ./game { panels_each }
 import ./lawn { regrowth_turns }
 import ./lobby
@@ -33,6 +34,23 @@ pub const text: Text = """
   connect again and type back and the key in place of your name. Your seat is
   held and your goats go on eating, but the clock still runs, and missing {lobby.max_missed_turns}
   turns in a row loses the seat. Typing leave or quit gives it up at once.
+
+  Computers can take seats. Name them as you open a game, as in new 3 easy hard,
+  or if you've waited there longest, type add easy or add hard. They're paid and
+  fined like anyone and can win, and there's no chance in how they play.
+    Easy weighs a pass and every stake move, and takes the one that leaves it
+    the most coins at the end of this turn.
+    Hard weighs every move. It supposes that everyone then passes, until {Level.hard.horizon} turns
+    have been played, counting this one, or the game ends. It takes the best for
+    its own coins less those of its richest rival who's still playing.
+    Of equal moves, both prefer pass, then stake, rope and fence. Then comes the
+    first goat, the first square in reading order, the shorter rope, and across
+    before down. If someone leaves while one is thinking, it thinks again.
+
+  A computer moves by itself and has no clock. You're sent the board when the
+  turn comes to a person, whose time starts then. A game goes on while it has a
+  person, even one who is cut off, and a rival. When its last person goes, it
+  ends at once with no result.
 
   {map.key}
   """

@@ -22,7 +22,7 @@ fn OpenGame.add_computer(edit self, level: Level) {
 pub fn Lobby.list_games(self) -> Text {
   ids = @open_games.keys().sorted().reversed()
   if ids.is_empty() {
-    return "No game is waiting for players. Type new 2, new 3 or new 4."
+    return "No game is waiting for players. Type new 2, new 3 or new 4.\n{command.computer_hint}"
   }
 
   var lines = ids.first_items(max_listed).map(id => @describe_open(id))

@@ -119,6 +119,7 @@ fn greet(edit connection: listener.Connection) -> Presence? {
 
     presence = Presence { session }  // This comes first, since sending may fail.
     connection.send("Hello, {name}. Type games to find a game, new 2 to open one, rules or help.\n")
+    connection.send("{command.computer_hint}\n")
     return presence
   }
 }

@@ -25,7 +25,7 @@ async def read_until(reader, *markers):
 async def arrive(name):
     reader, writer = await asyncio.open_connection("127.0.0.1", PORT)
     writer.write(f"{name}\r\n".encode())
-    await read_until(reader, "Hello")
+    await read_until(reader, "To play the computer")
     return reader, writer
 
 
