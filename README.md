@@ -95,9 +95,17 @@ seat. Held seats are first come, first served, so one client can use them all.
 - **Winning.** The winners are just those still playing who have the most coins, counting grass,
   patches and fines.
 - **The server.** A command can play only the move that it gives, in the game and from the seat that
-  the lobby has down for its player. The only other move is the referee's pass, for the player whose
-  deadline has gone by. The news of a move is written from the meals and payouts that it returned
-  (src/playing.stet).
+  the lobby has down for its player. The only other moves are a computer's, and the referee's pass
+  for a person whose deadline has gone by. The news of a move is written from the meals and payouts
+  that it returned (src/playing.stet).
+- **A computer's choice.** It chooses a move that a person could lawfully make in its seat, and easy
+  only a pass or a stake move. No other lawful move of the kinds that it weighs has a higher figure,
+  and a tie goes by the order above (src/computer.stet). Working out each figure is only tested.
+- **A computer's turn.** Its move is played only on a turn that the lobby has down for a computer,
+  and only if the game is still just as it was when the thinking began. Handing it a game to think
+  about changes no game (src/thinking.stet). The referee never passes for it or takes its seat.
+- **The last person.** When someone gives up or loses a seat, their game, waiting or begun, either
+  is gone or still has a person in it.
 - **Seats.** A player who leaves, quits or disconnects gives up no seat but their own. The only
   other way to lose one is to the referee, by missing a deadline with two missed turns already
   counted.
@@ -120,6 +128,7 @@ seat. Held seats are first come, first served, so one client can use them all.
   move, and that nobody leaves a game that's over.
 - They take as given the deadlines, the counts of missed turns and the time that the referee reads.
   They don't say when the server ends a connection.
+- They take as given which seats are computers', and at what level.
 - They take as given the keys on file, the count of players who are cut off, and that no two
   connections have the same session id.
 - They don't cover the words of the news, or its delivery.
@@ -135,9 +144,15 @@ seat. Held seats are first come, first served, so one client can use them all.
 - That a key is told only to its player and ends with its seat, that a name is freed when a held
   seat ends, and that no more than 10,000 are cut off. Keys are 62 bits from the system's random
   source. Their form and spread are tested, and wrong guesses aren't limited.
+- Adding and naming computers, what is sent around their turns, and that a game goes on while it has
+  a person and a rival.
+- That each computer's turn is taken, in order, with the move that it chose, and that a person's
+  clock starts with their own turn. So it's only tested that computers never cost anyone a turn.
 
 src/books.tests plays random games, with and without services that leave, beside separate books
 that are kept from the opening layout and the moves alone. They have to agree on which moves are
 refused, and on every meal, payout, square and leader. Reach is compared with a search of every
-path. On the built server, test/many_games.py plays fifty games at once, and test/held_seats.py cuts
-off 10,000 players and then one more.
+path, and a computer's choice with a plain model of its rules. On the built server,
+test/many_games.py plays fifty games at once, and test/held_seats.py cuts off 10,000 players and then
+one more. test/busy_computers.py times a hard computer on a quiet server, and other people's answers
+while 300 hard computers play.

@@ -1,6 +1,5 @@
 import random
-import ./game { example_game, game_with, square }
-import ./herd { Goat }
+import ./game { Direction, example_game, game_with, square }
 import ./layout { SeatCount }
 
 // Returns the first moves of a computer whose one rival always passes.

@@ -202,7 +202,7 @@ pub fn Game.preview(self, seat: Seat, move: Move) -> Garden {
 }
 
 // Whether the rules let a service make this move, when its turn comes.
-spec fn Game.is_lawful(self, seat: Seat, move: Move) -> Bool {
+pub spec fn Game.is_lawful(self, seat: Seat, move: Move) -> Bool {
   match move {
     :stake(goat, square) =>
       goat.owner == seat and @is_lawn(square) and @garden.yard.can_move_stake(goat, square)

@@ -14,7 +14,13 @@ data Match {
 }
 
 // The seats of the people who are still playing, cut off or not.
-fn Match.people(self) -> List<Seat> { @game.seats().filter(seat => @levels[seat] is none) }
+fn Match.people(self) -> List<Seat> {
+  claim every seat: Seat {
+    result.has(seat) == (@game.is_playing(seat) and @levels[seat] is none)
+  }
+
+  @game.seats().filter(seat => @levels[seat] is none)
+}
 
 // Returns none if it's a person's turn, or the game is over.
 fn Match.computer_to_move(self) -> Level? {
@@ -134,13 +140,22 @@ pub fn Lobby.time_out(edit self, edit tx: Tx, id: Int, now: MonotonicTime) {
   }
 }
 
+// A computer is never late.
 spec fn Lobby.is_late(self, id: Int, seat: Seat, now: MonotonicTime) -> Bool {
-  @matches.get(id) is some(under_way) and under_way.game.turn == seat and under_way.deadline <= now
+  @matches.get(id) is some(under_way)
+    and under_way.game.turn == seat
+    and under_way.deadline <= now
+    and under_way.levels[seat] is none
 }
 
 fn Lobby.withdraw(edit self, edit tx: Tx, id: Int, seat: Seat) {
   claim before Game.withdraw(left, leaver) {
     (old @matches).get(id)?.game == left and leaver == seat
+  }
+
+  // No game outlasts its last person.
+  claim if @matches.get(id) is some(rest) {
+    any other: Seat { rest.game.is_playing(other) and rest.levels[other] is none }
   }
 
   edit game = @matches.at_to_edit(id).game

@@ -118,6 +118,11 @@ pub fn Lobby.quit(edit self, edit tx: Tx, name: Str) {
 }
 
 fn Lobby.vacate(edit self, edit tx: Tx, name: Str, place: Place) {
+  // No waiting game outlasts its last person.
+  claim if place is :waiting(id) and @open_games.get(id) is some(open) {
+    any other in open.entrants { other.level is none and other.name != name }
+  }
+
   match place {
     :hall => {}
     :waiting(id) => {

@@ -16,6 +16,15 @@ pub fn Lobby.queue_computer_turn(edit self, edit tx: Tx, id: Int) {
 
 // Takes the turn that has waited longest out of the line.
 pub fn Lobby.next_computer_turn(edit self) -> ComputerTurn? {
+  // The computer is given its own level, and the game as it stands. Nothing else changes.
+  claim if result is some(turn) {
+    @matches.get(turn.id) is some(under_way)
+      and under_way.game == turn.game
+      and under_way.levels[turn.game.turn] == turn.level
+  }
+
+  claim identical(self, Lobby { ..old self, computer_turns: @computer_turns })
+
   id = try @computer_turns.pop_front()
   under_way = @matches.at(id)
   level = under_way.computer_to_move() else panic("a person's turn is in the computers' line")
@@ -25,6 +34,19 @@ pub fn Lobby.next_computer_turn(edit self) -> ComputerTurn? {
 // Plays the move that a computer chose. If someone has left since it began to think, it thinks
 // again instead, ahead of the others.
 pub fn Lobby.play_for_computer(edit self, edit tx: Tx, turn: ComputerTurn, move: Move) {
+  // It plays only when the turn is a computer's, and only in the very game that it thought about.
+  // That game never recurs, since every move passes the turn on.
+  claim before Lobby.play(_, _, id, seat, made) {
+    id == turn.id
+      and made == move
+      and (old @matches).get(id) is some(was)
+      and was.game == turn.game
+      and was.game.turn == seat
+      and was.levels[seat] is not none
+  }
+
+  claim Lobby.play.calls.size <= 1
+
   if not @is_waiting_for_computer(turn.id) { return }
   if @matches.at(turn.id).game != turn.game {
     @computer_turns.push_front(turn.id)
