@@ -67,8 +67,6 @@ fn candidates(seat: Seat, level: Level) -> List<Move> {
 
   var moves = List<Move>()
   for i, goat in Goat.all {
-    invariant lists_ranks_below(moves, seat, 10_000 + 1000 * i)
-
     if goat.owner != seat { continue }
     for square in 0..square_count {
       invariant lists_ranks_below(moves, seat, 10_000 + 1000 * i + square)
@@ -80,8 +78,6 @@ fn candidates(seat: Seat, level: Level) -> List<Move> {
   if level is :easy { return moves }
 
   for i, goat in Goat.all {
-    invariant lists_ranks_below(moves, seat, 20_000 + 1000 * i)
-
     if goat.owner != seat { continue }
     for length in rope.shortest..rope.longest + 1 {
       invariant lists_ranks_below(moves, seat, 20_000 + 1000 * i + length)

@@ -97,8 +97,6 @@ fn pay_out(blocked: Blocked, stake: Square, known: Reach, length: Int) -> Reach 
 
   var reach = known
   for y in max(row(stake) - steps, 0)..min(row(stake) + steps + 1, grid.side) {
-    invariant is_paid_out(blocked, known, reach, length, y * grid.side)
-
     for x in max(column(stake) - steps, 0)..min(column(stake) + steps + 1, grid.side) {
       invariant is_paid_out(blocked, known, reach, length, y * grid.side + x)
 
