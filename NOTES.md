@@ -8,7 +8,7 @@
 
   | | The ticket's cases (two turns) | The ticket's rule (one turn) |
   |-|-|-|
-  | 1: easy-1's moves | pass, Clover j7, Dumpling e4, Dumpling f1 | pass, pass, Clover g7, Dumpling e4 |
+  | 1: easy-1's moves | pass, stakes to j7, e4 and f1 | pass, pass, stakes to g7 and e4 |
   | 1: easy-1, ann | 311, 241 | 282, 241 |
   | 3: hard-3, hard-2, easy-1, ann | 265, 259, 247, 243 | 312, 325, 191, 243 |
 
