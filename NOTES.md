@@ -1,19 +1,7 @@
 # Notes
 
 ## Open questions
-- **Does easy look one turn ahead, or two?** The ticket's rule is "the most coins at the end of this
-  turn", and that's what is built. Its cases 1 and 3 can't come from that rule. At easy-1's second
-  move in case 1, a pass earns 6 and no move earns more, so it has to pass, but the case has it move
-  a stake to j7. Both cases come out exactly if easy also counts the next turn, as a pass.
-
-  | | The ticket's cases (two turns) | The ticket's rule (one turn) |
-  |-|-|-|
-  | 1: easy-1's moves | pass, stakes to j7, e4 and f1 | pass, pass, stakes to g7 and e4 |
-  | 1: easy-1, ann | 311, 241 | 282, 241 |
-  | 3: hard-3, hard-2, easy-1, ann | 265, 259, 247, 243 | 312, 325, 191, 243 |
-
-  I kept to the rule, since it's what players are told and are meant to learn. If the cases are
-  right, set easy's `horizon` in src/computer.stet to 2, and bring its tests and words into line.
+None.
 
 ## Rules that must always hold
 1. My goat reaches a square if, and only if, the shortest path from its stake around the sheds and
@@ -28,8 +16,8 @@
 9. After every turn, each goat that has food in reach eats, and each finished patch is paid for.
    While I'm connected, my coins change by just the meals and payouts that I'm told of.
 10. A rival's leaving doesn't touch my goats or my coins.
-11. Of those who stay to the end, cut off or not, whoever has the most coins wins. A shutdown makes
-    nobody a winner.
+11. Of the services that stay to the end, even if cut off or handed over, whoever has the most coins
+    wins. A shutdown makes nobody a winner.
 12. Silence costs me my seat only at my third missed turn in a row, however long I waited for rivals.
 13. Only someone who has my key can take up my seat, and only one connection plays it at a time.
     Nobody can work out my key from anything else that they're shown.
@@ -39,6 +27,9 @@
     and its thinking changes nothing in the game.
 16. No game outlasts its last person.
 17. Computers, however many, never cost me a turn or my seat.
+18. Handing my service to a computer changes nothing in the garden, nobody's coins, and not whose
+    turn it is.
+19. Only I can hand over my service, and afterwards I have no say in it.
 
 ## Other rules
 The game's own rules, as the `rules` command gives them, are in src/rulebook.stet. Besides those:
@@ -54,8 +45,9 @@ The game's own rules, as the `rules` command gives them, are in src/rulebook.ste
   who are waiting hear nothing until the game begins. `games` lists the 20 newest, newest first.
 - Only the person who has waited longest in a game may add a computer, and only they are answered.
   Someone who leaves and joins again starts waiting anew. Computers stay when their adder leaves.
-- A command's form is checked first, so `add medium` and `new 2 easy hard` get the same answers
-  wherever they're typed. `new 2 medium` gets the hint for `new`. A refused `new` uses no number.
+- A command's form is checked first, so `add medium`, `leave medium` and `new 2 easy hard` get the
+  same answers wherever they're typed, except at the name prompt, which reads them as bad names.
+  `new 2 medium` gets the hint for `new`. A refused `new` uses no number.
 - Each garden is random, with four quarters that are alike. Two services start in opposite corners.
   Three leave a corner empty, which gives seats 1 and 3 more room than seat 2.
 - Goats start on ropes of 1.5, with no flowers in reach.
@@ -73,11 +65,15 @@ The game's own rules, as the `rules` command gives them, are in src/rulebook.ste
   Thinking holds up nobody's commands, and no clock.
 - When the turn comes to a computer, nobody is sent the board or a `Waiting for` line. `board` and
   `back KEY` still show both.
-- `leave`, `quit` and a drop before the game begins give up the seat at once, and for good. That
-  service's goats go, its fences and stubble stay, and it can't win. The others keep the same
+- Plain `leave`, `quit` and a drop before the game begins give up the seat at once, and for good.
+  That service's goats go, its fences and stubble stay, and it can't win. The others keep the same
   number of rounds, and the last one left wins, if that's a person.
-- A game, waiting or begun, ends at once and with no result when its last person gives up or loses
-  their seat. Someone who is cut off still counts as a person in it.
+- `leave easy` and `leave hard` are refused outside a game that has begun. In one, they're like
+  `leave` for the player, but a computer keeps the service as it stands, under the game's next
+  computer number. If it was that player's turn, it joins the back of the computers' line. Otherwise
+  no board is sent and the clock runs on, and a computer that was thinking thinks again.
+- A game, waiting or begun, ends at once and with no result when its last person gives up, hands
+  over or loses their seat. Someone who is cut off still counts as a person in it.
 - A service that has left is still paid for a patch that it trimmed the most of, so the rival who
   finishes that patch gets nothing for it.
 - In a game that has begun, a player whose connection ends for any reason but `quit` or a shutdown
