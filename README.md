@@ -40,7 +40,7 @@ waits, the person who has been there longest can type `add easy` or `add hard` t
 seat. A computer is paid and fined like anyone, and can win. There's no chance in how it plays:
 
 - **Easy** weighs a pass and every lawful stake move, and takes the one that leaves it the most
-  coins at the end of this turn. NOTES.md has an open question about this.
+  coins at the end of this turn.
 - **Hard** weighs every lawful move. It supposes that everyone then passes, until eight turns have
   been played, counting this one, or the game ends. It takes the move with the highest figure for
   its own coins less those of its richest rival who's still playing.

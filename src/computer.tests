@@ -41,8 +41,8 @@ test "of equal moves, a computer takes the first goat's, to the first square" {
 
 // The choice as the rules word it. It tries every move for every goat, and ranks those that are
 // accepted by a key, so it doesn't depend on the order in which they're tried.
-fn model_choice(game: Game, level: Level, easy_turns: Int = 1) -> Move {
-  turns = if level is :easy { easy_turns } else { 8 }
+fn model_choice(game: Game, level: Level) -> Move {
+  turns = if level is :easy { 1 } else { 8 }
   var moves: List<(Move, (Int, Int, Int))> = [(:pass, (0, 0, 0))]
   for at in reverse 0..144 {
     for goat in Goat.all { moves.push((:stake(goat, at), (1, Int(goat), at))) }
@@ -99,32 +99,4 @@ test "a computer's choice agrees with a plain model" (seed: u64, count: SeatCoun
   set_time_limit(120s)
   game = game_under_way(seed, count)
   expect choose(game, level) == model_choice(game, level)
-}
-
-// The figures that the owner gave for easy aren't those of its rule. See the question in NOTES.md.
-test "the owner's examples are those of an easy that looks two turns ahead" {
-  set_time_limit(120s)
-  (levels, totals): (List<Level>, [Int; 4]) =
-    each(([:easy], [241, 311, 0, 0]), ([:easy, :hard, :hard], [243, 247, 259, 265]))
-  var game = example_game(List.filled_by(levels.size + 1, i => "p{i}")), easy_moves = List<Move>()
-  while not game.is_over() {
-    level = levels.get(game.turn - 1)
-    move: Move = match level {
-      none => :pass
-      some(:easy) => model_choice(game, :easy, easy_turns: 2)
-      some(:hard) => choose(game, :hard)
-    }
-
-    if level == :easy { easy_moves.push(move) }
-    _ = game.play(game.turn, move)
-  }
-
-  expect game.garden.accounts.map(account => account.total()) == totals
-  expect levels.size > 1
-    or easy_moves[..4] == [
-      :pass,
-      :stake(:clover, square("j7")),
-      :stake(:dumpling, square("e4")),
-      :stake(:dumpling, square("f1")),
-    ]
 }

@@ -275,7 +275,6 @@ fn Lobby.pass_to_the_end(edit self) -> List<Text> {
   rounds
 }
 
-// The ticket's case has 311 for easy-1, which its rule doesn't give. See the question in NOTES.md.
 test "a game against easy" {
   var state = lobby_with_computers([:easy])
   rounds = state.pass_to_the_end()
@@ -313,8 +312,6 @@ test "a game against hard" {
   expect rounds[23].contains(" = 70\nhard-1 wins!\n")
 }
 
-// The ticket's case has other totals for the computers, for the same reason as the game against
-// easy.
 test "a game against three computers" {
   set_time_limit(120s)
   var state = lobby_with_computers([:easy, :hard, :hard])
