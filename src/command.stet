@@ -14,6 +14,7 @@ pub type Command =
   | join(Int)
   | add(Level)
   | leave
+  | hand_over(Level)
   | quit
   | in_game(Action)
 
@@ -55,6 +56,8 @@ pub fn parse(line: Str) -> Command fails Unreadable {
     ["new", ..] => parse_new(words[1..]) else unreadable("type new 2, new 3 or new 4.")
     ["join", ..] => :join(number(words) else unreadable("type join and a game's number."))
     ["add", ..] => :add(level(words) else unreadable("type add easy or add hard."))
+    ["leave", ..] =>
+      :hand_over(level(words) else unreadable("type leave, leave easy or leave hard."))
     ["reach", goat] => :in_game(:reach(parse_goat(goat)))
     ["reach", ..] => unreadable("name a goat, as in: reach alfie")
     ["try", ..] => :in_game(:preview(parse_move(words[1..], "give a move, as in: try rope a 3")))

@@ -1,6 +1,8 @@
 expect parse("new 4") == :new_game(4, [])
 expect parse("new 3 Easy HARD") == :new_game(3, [:easy, :hard])
 expect parse("Add HARD") == :add(:hard)
+expect parse("leave") == :leave
+expect parse("Leave EASY") == :hand_over(:easy) and parse("leave hard") == :hand_over(:hard)
 expect parse("join 17") == :join(17)
 expect parse("  STAKE  Alfie\tB2 ") == :in_game(:play(:stake(:alfie, 13)))
 expect parse("rope h 2.5") == :in_game(:play(:rope(:hazel, 5)))
@@ -25,6 +27,8 @@ test "a line that's nearly a command is refused" {
     "add",
     "add medium",
     "add easy hard",
+    "leave medium",
+    "leave easy hard",
     "try",
     "try try pass",
     "try board",
@@ -46,7 +50,8 @@ test "a line that's nearly a command is refused" {
 
 test "no argument causes a panic, or comes back in a hint" (first: Text, second: Text) {
   for verb in [
-    "", "new", "new 3", "join", "add", "reach", "stake", "rope", "rope a", "fence", "try stake a",
+    "", "new", "new 3", "join", "add", "leave", "reach", "stake", "rope", "rope a", "fence",
+    "try stake a",
   ] {
     for line in ["{verb} {first}", "{verb} {first} {second}\u{1b}"] {
       _ = parse(line) catch e { expect e.hint.bytes.all(byte => byte is ' '..='~') }

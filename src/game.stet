@@ -294,6 +294,9 @@ pub fn Game.withdraw(edit self, seat: Seat) {
   }
 }
 
+// The service goes on just as it is, under another name.
+pub fn Game.rename(edit self, seat: Seat, name: Str) { @services[seat].name = name }
+
 // Gives the turn to the next service that's still playing.
 fn Game.advance(edit self) {
   claim terminates

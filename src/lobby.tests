@@ -1,5 +1,5 @@
 import random
-import ./game { example_game }
+import ./game { example_game, square }
 
 fn Lobby.admit(edit self, name: Name) -> Session { @arrive(name) else panic("the name is taken") }
 
@@ -260,15 +260,19 @@ fn Lobby.begin_thinking(edit self) -> ComputerTurn { @next_computer_turn() else 
 fn Lobby.move(edit self, name: Str, move: Move) {
   var tx = Tx.for_test()
   @act(edit tx, name, :play(move))
+  @play_computer_turns()
+}
+
+fn Lobby.play_computer_turns(edit self) {
   while @next_computer_turn() is some(turn) { @finish_thinking(turn) }
 }
 
-// Ann passes until the game is over. Returns what she's sent in each round.
-fn Lobby.pass_to_the_end(edit self) -> List<Text> {
+// The one person passes until the game is over. Returns what they're sent in each round.
+fn Lobby.pass_to_the_end(edit self, name: Str = "ann") -> List<Text> {
   var rounds = List<Text>()
   while @matches.has(1) {
-    @move("ann", :pass)
-    rounds.push(@sent_to("ann"))
+    @move(name, :pass)
+    rounds.push(@sent_to(name))
   }
 
   expect rounds.all(text => text.count("Coins Panels") == 1 and not text.contains("Waiting for"))
@@ -436,4 +440,119 @@ test "a game goes on with one person and a computer, which ignores a rival who h
       ann: 170 for grass + 0 for patches - 112 in fines = 58
     hard-1 wins!
     """)
+}
+
+fn lobby_with_example_game(names: [Str]) -> Lobby {
+  var state = lobby_with_game(names)
+  state.use_example_garden()
+  state
+}
+
+// Ann and bob pass for some rounds, and read what they're sent.
+fn Lobby.pass_rounds(edit self, count: Int) {
+  for _ in 0..count {
+    for name in ["ann", "bob"] { @move(name, :pass) }
+  }
+
+  for name in ["ann", "bob"] { _ = @sent_to(name) }
+}
+
+test "a service that's handed over on a rival's turn keeps what it has, and can win" {
+  set_time_limit(120s)
+  var state = lobby_with_example_game(["ann", "bob"]), tx = Tx.for_test()
+  state.pass_rounds(6)
+  state.hand_over(edit tx, "bob", :hard)
+  expect state.sent_to("ann") == "bob has left, and hard-1 takes over.\n"
+  expect state.next_computer_turn() is none
+  state.act(edit tx, "ann", :board)
+  board = state.sent_to("ann")
+  expect board.contains("\n2 hard-1           81      3  Clover")
+  expect board.ends_with("\nRound 7 of 24. Your turn: stake, rope, fence or pass.\n")
+
+  rounds = state.pass_to_the_end()
+  expect rounds[0].contains("\nhard-1 puts a fence panel across from a1.\n")
+  expect rounds[1].contains("\nhard-1 puts a fence panel down from e3.\n")
+  expect rounds[2].contains("\nhard-1 sets Clover's rope to 2.\n")
+  expect rounds[17].contains(
+    "  hard-1: 212 for grass + 142 for patches - 8 in fines = 346\n  ann: "
+  )
+  expect rounds[17].contains(" = 117\nhard-1 wins!\n")
+  expect not board.contains("bob") and not rounds.any(text => text.contains("bob"))
+  expect state.sent_to("bob") == "You've left the game.\n"
+}
+
+test "a computer plays the turn on which it's handed a service" {
+  var state = lobby_with_example_game(["ann", "bob"]), tx = Tx.for_test()
+  for move in [Move.rope(:alfie, 4), :fence(square("g7"), :down)] {
+    state.move("ann", move)
+    state.move("bob", :pass)
+  }
+
+  _ = state.sent_to("bob")
+  expect state.matches.at(1).game.garden.accounts[0].total() == 24
+  state.hand_over(edit tx, "ann", :easy)
+  state.play_computer_turns()
+  news = state.sent_to("bob")
+  expect news.starts_with("ann has left, and easy-1 takes over.\neasy-1 passes.\n  Alfie trims ")
+  expect news.count("Coins Panels") == 1
+  expect news.lines().any(line => line.starts_with("1 easy-1 ") and line.contains("  2  Alfie"))
+  expect news.ends_with("\nRound 3 of 24. Your turn: stake, rope, fence or pass.\n")
+
+  rounds = state.pass_to_the_end("bob")
+  expect rounds[0].contains("\neasy-1 moves Alfie's stake to f2.\n")
+  expect rounds[21].contains(
+    "  easy-1: 220 for grass + 116 for patches - 0 in fines = 336\n  bob: "
+  )
+  expect rounds[21].contains(" = 154\neasy-1 wins!\n")
+}
+
+test "a computer that takes over has the next number, whatever its seat" {
+  set_time_limit(120s)
+  var state = Lobby {}, tx = Tx.for_test()
+  for name in ["ann", "bob"] { _ = state.admit(name) }
+  state.open_game(edit tx, "ann", 3)
+  state.join(edit tx, "bob", 1)
+  state.add_computer(edit tx, "ann", :hard)
+  state.use_example_garden()
+  state.pass_rounds(3)
+  state.hand_over(edit tx, "bob", :easy)
+  expect state.sent_to("ann") == "bob has left, and easy-2 takes over.\n"
+  state.act(edit tx, "ann", :board)
+  board = state.sent_to("ann")
+  expect board.contains("\n2 easy-2           55 ") and board.contains("\n3 hard-1 ")
+
+  rounds = state.pass_to_the_end()
+  expect rounds[0].contains("\neasy-2 moves Clover's stake to g1.\n")
+  totals = rounds[12].lines().filter(line => line.contains(" in fines = "))
+  expect totals.map(line => line.cut(':').0 + line.last_bytes(6))
+    == ["  hard-1 = 362", "  easy-2 = 227", "  ann = 120"]
+}
+
+test "a computer that takes over on the very last turn can win by it" {
+  var state = lobby_with_example_game(["ann", "bob"]), tx = Tx.for_test()
+  state.pass_rounds(23)
+  state.move("ann", :pass)
+  for name in ["ann", "bob"] { _ = state.sent_to(name) }
+  expect state.matches.at(1).game.garden.accounts[..2].all(account => account.total() == 243)
+
+  state.hand_over(edit tx, "bob", :hard)
+  state.play_computer_turns()
+  news = state.sent_to("ann")
+  expect news.starts_with("""
+    bob has left, and hard-1 takes over.
+    hard-1 moves Clover's stake to g7.
+    """)
+  expect news.contains(" = 246\n  ann: ") and news.contains(" = 243\nhard-1 wins!\n")
+  expect state.sent_to("bob") == "You've left the game.\n" and state.matches.is_empty()
+}
+
+test "a game ends when its last person hands over, whoever's turn it is" {
+  var state = lobby_with_computers([:hard]), tx = Tx.for_test()
+  if each(false, true) { state.act(edit tx, "ann", :play(:pass)) }
+  _ = state.sent_to("ann")
+  thought = if each(false, true) { state.next_computer_turn() } else { none }
+  state.hand_over(edit tx, "ann", :easy)
+  if thought is some(turn) { state.finish_thinking(turn) }
+  expect state.sent_to("ann") == "You've left the game.\n"
+  expect state.matches.is_empty() and state.keys.is_empty() and state.next_computer_turn() is none
 }

@@ -837,3 +837,46 @@ test "of a computer and a person who take the last seat at once, one gets it" wi
     }
   })
 }
+
+test "handing over frees the player at once, and leaves a rival's clock running" with scenarios {
+  with_server(() => {
+    for name in ["ann", "bob"] { arrive(name) }
+    _ = send("ann", "new 2\n")
+    key = key_in(send("bob", "join 1\n"))
+    _ = receive("ann")
+    wait(90s)
+    expect send("bob", "leave easy\n") == "You've left the game.\n"
+    expect send("bob", "new 2 easy\n").starts_with("Game 2 begins. You're service 1,")
+    expect receive("ann") == "bob has left, and easy-1 takes over.\n"
+    wait(28s)
+    expect receive("ann") == ""
+    wait(2s)
+    news = receive("ann")
+    expect news.starts_with("ann ran out of time.\nann passes.\n") and news.contains("\neasy-1 ")
+    expect news.ends_with("Round 2 of 24. Your turn: stake, rope, fence or pass.\n")
+    expect receive("bob") == "" and come_back("new", key) == no_seat
+  })
+}
+
+test "only a game that has begun can be handed over, and only to easy or hard" with scenarios {
+  not_playing = "No: you aren't in a game that has begun.\n"
+  bad_lines = "leave medium\nleave easy hard\n"
+  hints = "No: type leave, leave easy or leave hard.\n".repeat(2)
+  with_server(() => {
+    for name in ["ann", "bob"] { arrive(name) }
+    expect send("ann", "leave hard\n{bad_lines}") == not_playing + hints
+    _ = send("ann", "new 2\n")
+    expect send("ann", "leave easy\n{bad_lines}") == not_playing + hints
+    expect send("bob", "games\n") == "Game 1 has ann, and needs 1 more.\n"
+    _ = send("bob", "join 1\n")
+    _ = receive("ann")
+    expect send("ann", bad_lines) == hints
+    expect send("ann", "board\n")
+      .ends_with("Round 1 of 24. Your turn: stake, rope, fence or pass.\n")
+
+    expect send("ann", "leave\n") == "You've left the game.\n"
+    news = receive("bob")
+    expect news.starts_with("ann has left, and taken their goats home.\n")
+    expect news.contains("\nbob wins!\n")
+  })
+}

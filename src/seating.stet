@@ -13,10 +13,15 @@ fn OpenGame.first_person(self) -> Text? {
   @entrants.first_where(entrant => entrant.level is none)?.name
 }
 
-// No person's name has a hyphen, so nobody can pass for a computer.
 fn OpenGame.add_computer(edit self, level: Level) {
-  number = @entrants.count(entrant => entrant.level is not none) + 1
-  @entrants.push(Entrant { name: "{level.name}-{number}", level })
+  name = next_computer_name(level, @entrants.map(entrant => entrant.level))
+  @entrants.push(Entrant { name, level })
+}
+
+// Names a computer for a game whose seats have these levels so far. No person's name has a hyphen,
+// so nobody can pass for one.
+fn next_computer_name(level: Level, seated: [Level?]) -> Text {
+  "{level.name}-{seated.count(other => other is not none) + 1}"
 }
 
 pub fn Lobby.list_games(self) -> Text {
@@ -104,6 +109,25 @@ pub fn Lobby.leave(edit self, edit tx: Tx, name: Str) fails Refused {
   if place is :hall { fail Refused { reason: "you aren't in a game." } }
   @vacate(edit tx, name, place)
   @tell(edit tx, name, "You've left the game.")
+}
+
+// The player leaves, and a computer carries on with their service.
+pub fn Lobby.hand_over(edit self, edit tx: Tx, name: Str, level: Level) fails Refused {
+  :playing(id, seat) = @players.at(name).place
+    else fail Refused { reason: "you aren't in a game that has begun." }
+  edit under_way = @matches.at_to_edit(id)
+  successor = next_computer_name(level, under_way.levels)
+  under_way.game.rename(seat, successor)
+  under_way.levels[seat] = level
+  was_their_turn = under_way.game.turn == seat
+
+  @unseat(name)
+  @tell(edit tx, name, "You've left the game.")
+  if @matches.at(id).people().is_empty() { return @end_match(id) }
+  @announce(edit tx, id, "{name} has left, and {successor} takes over.")
+
+  // If the turn is another computer's, the game is already in line or being thought about.
+  if was_their_turn { @queue_computer_turn(edit tx, id) }
 }
 
 // The seat goes now, and the name once the connection has ended.

@@ -84,6 +84,7 @@ fn obey(edit state: Lobby, edit tx: Tx, session: Session, request: Command, is_d
     :join(id) => state.join(edit tx, name, id)
     :add(level) => state.add_computer(edit tx, name, level)
     :leave => state.leave(edit tx, name)
+    :hand_over(level) => state.hand_over(edit tx, name, level)
     :quit if is_draining => state.dismiss(edit tx, name, "Goodbye.")  // Nobody is to win by it.
     :quit => state.quit(edit tx, name)
     :in_game(action) => state.act(edit tx, name, action)

@@ -8,7 +8,7 @@ test "a line that's read just as the seat moves is ignored" with Shared = lobby.
     else panic("the key was refused")
   for session in [ann, bob, moved] { _ = sent_to(session) }
 
-  handle_line(ann, each("pass", "leave", "quit", "board", "mow"))
+  handle_line(ann, each("pass", "leave", "leave hard", "quit", "board", "mow"))
   for session in [ann, bob, moved] { expect sent_to(session) == "" }
 }
 
