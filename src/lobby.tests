@@ -147,7 +147,7 @@ test "whatever players do, they have one place each, and leave nothing behind" (
     name = session.name
     var draft = copy state
     {
-      match rng.below(12) {
+      match rng.below(13) {
         0..=1 => {
           now = Clock.monotonic() + turn_time
           for id in state.overdue_games(now) { draft.time_out(edit tx, id, now) }
@@ -162,6 +162,7 @@ test "whatever players do, they have one place each, and leave nothing behind" (
         8 => draft.leave(edit tx, name)
         9 => draft.act(edit tx, name, :play(:pass))
         10 => draft.add_computer(edit tx, name, :hard)
+        11 => draft.hand_over(edit tx, name, :easy)
         else => {
           draft.quit(edit tx, name)
           draft.depart(edit tx, session)
@@ -218,6 +219,10 @@ fn expect_places_to_agree(state: Lobby) {
     people = game.seats().filter(seat => not is_computer(game.services[seat].name))
     expect not game.is_over() and not people.is_empty()
     for seat in people { places.push((game.services[seat].name, :playing(id, seat))) }
+
+    // A game's computers are numbered from 1, with no gap or repeat.
+    numbers = game.services.filter_map(service => service.name.cut('-').1?.to_int())
+    expect numbers.sorted() == List.filled_by(numbers.size, i => i + 1)
   }
 
   for (name, place) in places { expect state.players.at(name).place == place }
@@ -555,4 +560,39 @@ test "a game ends when its last person hands over, whoever's turn it is" {
   if thought is some(turn) { state.finish_thinking(turn) }
   expect state.sent_to("ann") == "You've left the game.\n"
   expect state.matches.is_empty() and state.keys.is_empty() and state.next_computer_turn() is none
+}
+
+test "a handover on another computer's turn leaves that turn first in line, and it's played once" {
+  var state = Lobby {}, tx = Tx.for_test()
+  for name in ["ann", "bob", "cy"] { _ = state.admit(name) }
+  state.open_game(edit tx, "ann", 3, [:easy])
+  state.join(edit tx, "bob", 1)
+  state.open_game(edit tx, "cy", 2, [:easy])
+  for name in ["ann", "cy"] { state.act(edit tx, name, :play(:pass)) }
+
+  thought = if each(false, true) { state.next_computer_turn() } else { none }
+  state.hand_over(edit tx, "bob", :easy)
+  if thought is some(turn) { state.finish_thinking(turn) }
+  var movers = List<(Int, Seat)>()
+  while state.next_computer_turn() is some(turn) {
+    movers.push((turn.id, turn.game.turn))
+    state.finish_thinking(turn)
+  }
+
+  expect movers == [(1, 1), (2, 1), (1, 2)]
+}
+
+test "a handover that just beats the referee costs the service nothing" {
+  var state = lobby_with_example_game(["ann", "bob"]), tx = Tx.for_test()
+  state.matches.at_to_edit(1).missed_turns[0] = each(0, max_missed_turns - 1)
+  _ = tasks.sleep(turn_time)
+  now = Clock.monotonic()
+  expect state.overdue_games(now) == [1]
+
+  state.hand_over(edit tx, "ann", :easy)
+  state.time_out(edit tx, 1, now)
+  expect state.sent_to("bob") == "ann has left, and easy-1 takes over.\n"
+  state.play_computer_turns()
+  expect state.sent_to("bob").starts_with("easy-1 ")
+  expect state.overdue_games(now + 119s) == [] and state.overdue_games(now + 120s) == [1]
 }

@@ -880,3 +880,89 @@ test "only a game that has begun can be handed over, and only to easy or hard" w
     expect news.contains("\nbob wins!\n")
   })
 }
+
+test "someone who has handed over has no say in the service, and nor has a namesake"
+    with scenarios {
+  with_server(() => {
+    keys = start_game_for_keys(["ann", "bob"])
+    expect send("bob", "leave hard\npass\nrope c 2\nboard\nleave easy\nleave\n")
+      == "You've left the game.\n"
+        + "No: you aren't in a game that has begun.\n".repeat(4)
+        + "No: you aren't in a game.\n"
+    if each(false, true) { close("bob") } else { _ = send("bob", "quit\n") }
+    wait(1s)
+    expect receive("ann") == "bob has left, and hard-1 takes over.\n"
+    expect come_back("new", keys[1]) == no_seat
+
+    expect send("new", "bob\n").starts_with("Hello, bob.")
+    expect send("ann", "pass\n").contains("\nhard-1 ")
+    expect send("new", "leave easy\n") == "No: you aren't in a game that has begun.\n"
+  })
+}
+
+test "a game that's handed over goes on for someone who is cut off" with scenarios {
+  with_server(() => {
+    keys = start_game_for_keys(["ann", "bob"])
+    close("bob")
+    wait(1s)
+    expect send("ann", "leave easy\n") == "You've left the game.\n"
+    wait(1s)
+    welcome = come_back("new", keys[1])
+    expect welcome.contains("\n1 easy-1 ") and not welcome.contains("ann")
+    expect welcome.ends_with("Round 1 of 24. Your turn: stake, rope, fence or pass.\n")
+  })
+}
+
+test "players who hand over at once get a number each, and each turn is played once"
+    with scenarios {
+  set_time_limit(120s)
+  with_server(() => {
+    names = ["ann", "bob", "cy", "di"]
+    start_game(names)
+    lines = ["pass\nleave easy\n", "leave easy\n", "leave easy\n"]
+    replies = simulate(only: [], () => tasks.map_index(3, i => send(names[i], lines[i])))
+    for i, reply in replies {
+      expect (reply + receive(names[i])).ends_with("You've left the game.\n")
+    }
+
+    news = receive("di")
+    for number in 1..=3 { expect news.count(", and easy-{number} takes over.\n") == 1 }
+    movers = news.lines().filter(line => line.ends_with(" passes.") or line.contains(" moves "))
+    expect movers.size == 3 and Set.of(movers.map(line => copy line.cut(' ').0)).size == 3
+    expect news.count("Round 1 of 12. Your turn") == 1
+    expect send("di", "pass\n").ends_with("Round 2 of 12. Your turn: stake, rope, fence or pass.\n")
+  })
+}
+
+test "a handover that crosses with a return either happens or leaves the seat as it was"
+    with scenarios {
+  with_server(() => {
+    keys = start_game_for_keys(["ann", "bob"])
+    (reply, welcome) = simulate(only: [], () => {
+      tasks.all(() => send("bob", "leave easy\n"), () => come_back("new", keys[1]))
+    })
+
+    if welcome == no_seat {
+      expect reply == "You've left the game.\n"
+      expect receive("ann") == "bob has left, and easy-1 takes over.\n"
+    } else {
+      expect reply == has_moved and welcome.starts_with("Welcome back, bob.")
+      expect send("ann", "pass\n").ends_with("Waiting for bob.\n")
+    }
+  })
+}
+
+test "handing over during a shutdown names no winner" with scenarios {
+  with_server(() => {
+    start_game(["ann", "bob"])
+    _ = send("ann", "leave ")
+    _ = send("bob", "rope c")
+    _ = tasks.all(send_sigterm, () => {
+      wait(1s)
+      expect send("ann", "easy\n").starts_with("You've left the game.\n")
+    })
+
+    heard = receive("bob")
+    expect heard.ends_with("The server is shutting down. Goodbye.\n") and not heard.contains(" win")
+  })
+}
