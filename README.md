@@ -55,6 +55,18 @@ or the game ends.
 A game goes on while it has a person, even one who is cut off, and at least one rival. When its last
 person leaves, quits or loses the seat, it ends at once with no result. So does one that's waiting.
 
+## Leaving a computer in your place
+Plain `leave` takes your goats home. Once a game has begun, you can instead type `leave easy` or
+`leave hard`, on anyone's turn, and a computer of that level takes over your service. It keeps the
+seat, goats, stakes, ropes, panels, stubble and coins, plays like any other computer, and can win.
+It takes the game's next computer number, and goes by that name from then on. The others are told:
+
+    bob has left, and hard-1 takes over.
+
+If it was your turn, the computer plays it. Otherwise the turn and its clock go on as they were. For
+you it's just like `leave`: you hear no more of the game, your key stops working, and you can open
+or join another at once. If you were the game's last person, it ends with no result.
+
 ## Coming back
 When a game begins, each player alone is given a key:
 

@@ -39,6 +39,7 @@ pub const help = """
   At any time:
     try rope a 3         shows what a move would reach, without making it
     reach alfie          shows how much rope each square takes, for any goat
+    leave easy           leaves a computer, easy or hard, to play on for you
     board, rules, help, leave, quit
   """
 

@@ -149,6 +149,14 @@ test "a newcomer is told how to play the computer" with scenarios {
   })
 }
 
+test "help and the rules explain handing over" with scenarios {
+  with_server(() => {
+    arrive("ann")
+    expect send("ann", "help\n").contains("leave easy ")
+    expect send("ann", "rules\n").contains("type leave easy or leave hard")
+  })
+}
+
 test "a game is listed until it's full, and then it begins" with scenarios {
   with_server(() => {
     for name in ["ann", "bob", "cy"] { arrive(name) }

@@ -47,6 +47,10 @@ pub const text: Text = """
     first goat, the first square in reading order, the shorter rope, and across
     before down. If someone leaves while one is thinking, it thinks again.
 
+  If you have to go once a game has begun, type leave easy or leave hard, on
+  anyone's turn. A computer takes over your service, with its goats, panels and
+  coins, under its own name. You've then left for good, and your key won't work.
+
   A computer moves by itself and has no clock. You're sent the board when the
   turn comes to a person, whose time starts then. A game goes on while it has a
   person, even one who is cut off, and a rival. When its last person goes, it
