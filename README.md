@@ -116,20 +116,26 @@ seat. Held seats are first come, first served, so one client can use them all.
 - **A computer's turn.** Its move is played only on a turn that the lobby has down for a computer,
   and only if the game is still just as it was when the thinking began. Handing it a game to think
   about changes no game (src/thinking.stet). The referee never passes for it or takes its seat.
-- **The last person.** When someone gives up or loses a seat, their game, waiting or begun, either
-  is gone or still has a person in it.
-- **Seats.** A player who leaves, quits or disconnects gives up no seat but their own. The only
-  other way to lose one is to the referee, by missing a deadline with two missed turns already
-  counted.
+- **Handing over.** It's accepted exactly when the lobby has the player down in a game that has
+  begun, and a refusal changes nothing. That game goes on just if it has another person. If so, the
+  player's own seat is now a computer's, at the level that they asked for, and the only other change
+  to the game is that service's name. So the garden, everyone's coins and panels, the turn and its
+  clock stay as they were. The player is left with no seat and no key, and no other game, seat or
+  key changes (src/seating.stet).
+- **The last person.** When someone gives up, hands over or loses a seat, their game, waiting or
+  begun, either is gone or still has a person in it.
+- **Seats.** A player who leaves, hands over, quits or disconnects gives up no seat but their own.
+  The only other way to lose one is to the referee, by missing a deadline with two missed turns
+  already counted.
 - **Drops.** While the lobby counts fewer than 10,000 players as cut off, a drop from a game that
   has begun leaves the player their name, seat and key, and changes no game, clock or count of
   missed turns (src/lobby.stet).
 - **Coming back.** A key is accepted exactly when the lobby has it on file, and gives the new
   connection the seat of the player that it's filed for. That changes no other player, and no game,
   key, clock or count of missed turns (src/returning.stet).
-- **One connection.** Only the connection that the lobby has down for a player can move, leave or
-  quit for them. A command from any other changes nothing, and its ending changes no player, game
-  or key (src/talk.stet).
+- **One connection.** Only the connection that the lobby has down for a player can move, leave,
+  hand over or quit for them. A command from any other changes nothing, and its ending changes no
+  player, game or key (src/talk.stet).
 
 ## Where the proofs stop
 - They take as given the numbering of squares and patches, who owns each goat, and the constants,
@@ -140,7 +146,7 @@ seat. Held seats are first come, first served, so one client can use them all.
   move, and that nobody leaves a game that's over.
 - They take as given the deadlines, the counts of missed turns and the time that the referee reads.
   They don't say when the server ends a connection.
-- They take as given which seats are computers', and at what level.
+- They take as given which seats are computers' when a game begins, and at what level.
 - They take as given the keys on file, the count of players who are cut off, and that no two
   connections have the same session id.
 - They don't cover the words of the news, or its delivery.
@@ -158,6 +164,8 @@ seat. Held seats are first come, first served, so one client can use them all.
   source. Their form and spread are tested, and wrong guesses aren't limited.
 - Adding and naming computers, what is sent around their turns, and that a game goes on while it has
   a person and a rival.
+- The name of a computer that takes over, who is told of it, and that it plays the turn if that was
+  the leaver's.
 - That each computer's turn is taken, in order, with the move that it chose, and that a person's
   clock starts with their own turn. So it's only tested that computers never cost anyone a turn.
 

@@ -6,7 +6,7 @@ import shared_state { KeyQueue, SharedState, Table, Tx, Visitor }
 import tasks
 import ./command { Action }
 import ./computer { Level }
-import ./game { Game, Move }
+import ./game { Game, Move, Service }
 import ./herd { Seat }
 import ./layout { SeatCount }
 import ./report

@@ -23,7 +23,7 @@ claim never uses lobby.Lobby.play except [
   lobby.Lobby.play_for_computer,
 ]
 
-// Likewise, a seat is lost only by leaving, by quitting, by disconnecting or to the referee.
+// Likewise, a service is withdrawn only by leaving, quitting or disconnecting, or by the referee.
 claim never uses game.Game.withdraw except [lobby.Lobby.withdraw]
 
 claim never uses lobby.Lobby.withdraw except [
@@ -33,9 +33,14 @@ claim never uses lobby.Lobby.withdraw except [
   lobby.Lobby.time_out,
 ]
 
-// A player moves, leaves or quits only by a command from the connection that has their seat.
+// A service changes its name only when it's handed over.
+claim never uses game.Game.rename except [lobby.Lobby.hand_over]
+
+// A player moves, leaves, hands over or quits only by a command from the connection that has their
+// seat.
 claim never uses lobby.Lobby.act except [talk.obey]
 claim never uses lobby.Lobby.leave except [talk.obey]
+claim never uses lobby.Lobby.hand_over except [talk.obey]
 claim never uses lobby.Lobby.quit except [talk.obey]
 
 // Serves Goats on Tethers, a territory game for two to four players.

@@ -113,6 +113,39 @@ pub fn Lobby.leave(edit self, edit tx: Tx, name: Str) fails Refused {
 
 // The player leaves, and a computer carries on with their service.
 pub fn Lobby.hand_over(edit self, edit tx: Tx, name: Str, level: Level) fails Refused {
+  // Just those who have a seat in a game that has begun can do this. A refusal changes nothing.
+  spec was = (old @players).get(name)
+  claim succeeds == (was?.place is some(:playing(_, _)))
+  claim if fails { identical(self, old self) }
+
+  // Their game goes on just if it has another person, and only their own seat in it changes hands.
+  claim if was?.place is some(:playing(id, seat)) and (old @matches).get(id) is some(before) {
+    @matches.has(id) == (any other: Seat {
+      other != seat and before.game.is_playing(other) and before.levels[other] is none
+    }) and if @matches.get(id) is some(after) { is_handed_over(before, after, seat, level) }
+  }
+
+  // They're left with no seat, and their key alone is taken off the file.
+  claim if succeeds and @players.get(name) is some(player) {
+    player.place is :hall and player.key is none
+  }
+
+  claim every key: Text {
+    @keys.get(key) == if succeeds and was?.key == key { none } else { (old @keys).get(key) }
+  }
+
+  // No other player or game is touched.
+  claim every other: Text {
+    if other != name { @players.get(other) == (old @players).get(other) }
+  }
+
+  claim identical(@open_games, old @open_games)
+  claim if was?.place is some(:playing(id, _)) {
+    every other: Int {
+      if other != id { @matches.get(other) == (old @matches).get(other) }
+    }
+  }
+
   :playing(id, seat) = @players.at(name).place
     else fail Refused { reason: "you aren't in a game that has begun." }
   edit under_way = @matches.at_to_edit(id)
@@ -128,6 +161,26 @@ pub fn Lobby.hand_over(edit self, edit tx: Tx, name: Str, level: Level) fails Re
 
   // If the turn is another computer's, the game is already in line or being thought about.
   if was_their_turn { @queue_computer_turn(edit tx, id) }
+}
+
+// The seat is now a computer's, and may have a new name. The garden, which holds everyone's coins,
+// is as it was, and so are the panels, the turn and the clocks.
+spec fn is_handed_over(before: Match, after: Match, seat: Seat, level: Level) -> Bool {
+  was = before.game
+  now = after.game
+  now.garden == was.garden
+    and now.turn == was.turn
+    and now.round == was.round
+    and after.deadline == before.deadline
+    and after.missed_turns == before.missed_turns
+    and now.services.size == was.services.size
+    and (every i, service in was.services {
+      now.services[i]
+        == if i == seat { Service { ..service, name: now.services[i].name } } else { service }
+    })
+    and every other: Seat {
+      after.levels[other] == if other == seat { level } else { before.levels[other] }
+    }
 }
 
 // The seat goes now, and the name once the connection has ended.

@@ -70,6 +70,10 @@ fn obey(edit state: Lobby, edit tx: Tx, session: Session, request: Command, is_d
   claim if not (old state).is_current(session) { identical(state, old state) }
   claim before Lobby.act(_, _, player, _) { player == session.name }
   claim before Lobby.leave(_, _, player) { player == session.name }
+  claim before Lobby.hand_over(_, _, player, level) {
+    player == session.name and request == :hand_over(level)
+  }
+
   claim before Lobby.quit(_, _, player) { player == session.name }
 
   // The seat may have moved to another connection while this line was being read.
