@@ -174,5 +174,5 @@ that are kept from the opening layout and the moves alone. They have to agree on
 refused, and on every meal, payout, square and leader. Reach is compared with a search of every
 path, and a computer's choice with a plain model of its rules. On the built server,
 test/many_games.py plays fifty games at once, and test/held_seats.py cuts off 10,000 players and
-then one more. test/busy_computers.py times a hard computer on a quiet server, and other people's
-answers while 300 hard computers play.
+then one more. test/busy_computers.py times a hard computer on a quiet server, including one that's
+just been handed a service, and other people's answers while 300 hard computers play.

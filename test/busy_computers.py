@@ -59,6 +59,30 @@ async def slowest_quiet_move():
     return max(times)
 
 
+async def slowest_handover():
+    """Four people let all their ropes out, and then three hand over, each on their own turn."""
+    people = [await Client.arrive(f"going{seat}") for seat in range(4)]
+    opened = await people[0].ask("new 4", "Others can type")
+    for person in people[1:]:
+        await person.ask(f"join {opened.split()[-1]}", "Others can type", "begins")
+    for goats in ["aceg", "bdfh"]:
+        for person, goat in zip(people, goats):
+            await person.read_until("Your turn")
+            await person.ask(f"rope {goat} 6", "Round ")
+    await people[0].read_until("Your turn")
+    times = []
+    for seat in range(3):
+        start = time.monotonic()
+        assert await people[seat].ask("leave hard", "left") == "You've left the game.\n"
+        heard = await people[seat + 1].read_until("Your turn")
+        times.append(time.monotonic() - start)
+        name = f"hard-{seat + 1}"
+        assert f"going{seat} has left, and {name} takes over.\n{name} " in heard, heard
+    for person in people:
+        await person.ask("quit", "Goodbye")
+    return max(times)
+
+
 async def play_three_computers(number):
     client = await Client.arrive(f"p{number}")
     heard = await client.ask("new 4 hard hard hard", "Your turn")
@@ -89,13 +113,15 @@ async def slowest_answer(load):
 async def main():
     quiet = await slowest_quiet_move()
     assert quiet < 1, quiet
+    handover = await slowest_handover()
+    assert handover < 1, handover
 
     start = time.monotonic()
     load = asyncio.gather(*map(play_three_computers, range(GAMES)))
     answer, _ = await asyncio.gather(slowest_answer(load), load)
     assert answer < 0.25, answer
-    print(f"slowest quiet move {quiet:.3f} s, slowest busy answer {answer:.3f} s, "
-          f"{GAMES} games in {time.monotonic() - start:.0f} s")
+    print(f"slowest quiet move {quiet:.3f} s, slowest handover {handover:.3f} s, "
+          f"slowest busy answer {answer:.3f} s, {GAMES} games in {time.monotonic() - start:.0f} s")
 
 
 command = [os.environ["PROGRAM"], "--listen", f"127.0.0.1:{PORT}"]
