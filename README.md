@@ -83,7 +83,7 @@ ends. The server holds seats for up to 10,000 players at once, and beyond that a
 seat. Held seats are first come, first served, so one client can use them all.
 
 ## What's proved
-`Game.play` (src/game.stet) plays a whole turn, and most of these are claims on it.
+These are proved of the game's rules. Most are claims in src/game.stet.
 
 - **Reach.** A goat reaches a square exactly when the shortest path from its stake, around the sheds
   and fences, fits its rope (src/rope.stet).
@@ -92,73 +92,80 @@ seat. Held seats are first come, first served, so one client can use them all.
 - **Moves.** A move is accepted exactly when it's lawful, it's that seat's turn and the game isn't
   over. It changes just the stake, rope or two squares that it names, and never a rival's stake or
   rope. A fence takes one panel. A move that's refused changes nothing in the game.
-- **Meals.** After every turn each goat eats once, the mover's first, unless nothing is left in its
-  reach. It eats flowers if it can reach any, and otherwise the tallest grass. Each mouthful that's
-  reported was there, is gone, and went to one goat.
+- **Meals.** After every move or pass each goat eats once, the mover's first, unless nothing is left
+  in its reach. It eats flowers if it can reach any, and otherwise the tallest grass. Each mouthful
+  that's reported was there, is gone, and went to one goat.
 - **Patches.** Every patch that's finished once the goats have eaten is paid for that turn, and no
-  other is. Its exact price goes to whoever trimmed the most, or is shared on a tie, and the stubble
-  that finished it is used up.
+  other is. Its price goes to whoever trimmed the most, even if they've left. A tie shares it, less
+  any odd coins. The stubble that finished it is used up.
 - **Accounts and lawn.** A turn changes each account by just the meals and payouts that it reports.
   It changes the lawn by just those, the move's fence and one turn's regrowth.
 - **Turns.** The turn goes to the next service that's still playing, and never rests with one that
-  has left. The game is over just when its rounds are played or one service is left.
-- **Leaving.** A service that leaves takes its own goats home. Its rivals' goats and panels,
-  everyone's coins, the lawn and the fences stay as they were.
+  has left. By the rules, the game is over just when its rounds are played or one service is left.
+- **Leaving.** A service that leaves without handing over takes its own goats home. Its rivals'
+  goats and panels, everyone's coins, the lawn and the fences stay as they were.
 - **Winning.** The winners are just those still playing who have the most coins, counting grass,
   patches and fines.
-- **The server.** A command can play only the move that it gives, in the game and from the seat that
-  the lobby has down for its player. The only other moves are a computer's, and the referee's pass
-  for a person whose deadline has gone by. The news of a move is written from the meals and payouts
-  that it returned (src/playing.stet).
 - **A computer's choice.** It chooses a move that a person could lawfully make in its seat, and easy
-  only a pass or a stake move. No other lawful move of the kinds that it weighs has a higher figure,
-  and a tie goes by the order above (src/computer.stet). Working out each figure is only tested.
-- **A computer's turn.** Its move is played only on a turn that the lobby has down for a computer,
-  and only if the game is still just as it was when the thinking began. Handing it a game to think
-  about changes no game (src/thinking.stet). The referee never passes for it or takes its seat.
-- **Handing over.** It's accepted exactly when the lobby has the player down in a game that has
-  begun, and a refusal changes nothing. That game goes on just if it has another person. If so, the
-  player's own seat is now a computer's, at the level that they asked for, and the only other change
-  to the game is that service's name. So the garden, everyone's coins and panels, the turn and its
-  clock stay as they were. The player is left with no seat and no key, and no other game, seat or
-  key changes (src/seating.stet).
-- **The last person.** When someone gives up, hands over or loses a seat, their game, waiting or
-  begun, either is gone or still has a person in it.
-- **Seats.** A player who leaves, hands over, quits or disconnects gives up no seat but their own.
-  The only other way to lose one is to the referee, by missing a deadline with two missed turns
-  already counted.
-- **Drops.** While the lobby counts fewer than 10,000 players as cut off, a drop from a game that
-  has begun leaves the player their name, seat and key, and changes no game, clock or count of
-  missed turns (src/lobby.stet).
-- **Coming back.** A key is accepted exactly when the lobby has it on file, and gives the new
-  connection the seat of the player that it's filed for. That changes no other player, and no game,
-  key, clock or count of missed turns (src/returning.stet).
-- **One connection.** Only the connection that the lobby has down for a player can move, leave,
-  hand over or quit for them. A command from any other changes nothing, and its ending changes no
-  player, game or key (src/talk.stet).
+  only a pass or a stake move. Of the moves that it weighs, none scores higher, and a tie goes by
+  the order above (src/computer.stet). Working out each move's score is only tested.
+
+These are proved of the server. They go by its own records of who sits where, which seats are
+computers', whose key is whose, and the clocks. Setting up those records is only tested. So is the
+step from what you type to what the server sets out to do: that `pass` asks for a pass, for example,
+and that `games` doesn't give up your seat.
+
+- **Your moves.** A move that you ask for is played only from your seat, in your game. The server
+  passes for you only once your time is up. The news of a move is written from its own meals and
+  payouts (src/playing.stet).
+- **A computer's turn.** Its move is played only on a computer's turn, and only if the game is still
+  just as it was when the thinking began. Starting to think changes no game (src/thinking.stet). A
+  computer never runs out of time.
+- **Handing over.** It's accepted exactly when you're in a game that has begun, and a refusal
+  changes nothing. That game goes on just if it has another person. If so, a computer of the level
+  that you asked for has your seat, and the only other change to the game is your service's name.
+  So the garden, everyone's coins and panels, the turn and its clock stay as they were. You're left
+  with no seat and no key, and no other game, seat or key changes (src/seating.stet).
+- **Seats.** When you leave, quit or disconnect, you give up no seat but your own. What's proved is
+  that no other service is made to leave a game that has begun. It's only tested that the others'
+  game goes on, and that they keep their seats in one that's waiting.
+- **Silence.** Running out of time makes no service leave but your own, and only once two missed
+  turns are counted against you.
+- **The last person.** Once a seat is given up, handed over or lost, its game, waiting or begun,
+  either is gone or still has a person in it. That leaving, quitting or dropping from a waiting game
+  does give up the seat is only tested.
+- **Drops.** While fewer than 10,000 players are counted as cut off, a drop from a game that has
+  begun leaves you your name, seat and key. It changes no game, clock or count of missed turns
+  (src/lobby.stet).
+- **Coming back.** A key is accepted exactly when it's in the server's records, and gives the new
+  connection its owner's seat. That changes no other player, and no game, key, clock or count of
+  missed turns (src/returning.stet).
+- **One connection.** Only your current connection can move, leave, hand over or quit for you. A
+  command from an older one changes nothing, and its ending changes no player, game or key
+  (src/talk.stet).
 
 ## Where the proofs stop
-- They take as given the numbering of squares and patches, who owns each goat, and the constants,
-  such as the prices, the fine and the 12 turns of regrowth. The books below have their own.
-- They're about calls that return. Checking and making a move is proved never to panic or hang, but
-  the rest of a turn, and of the server, is only tested for that. Indexes and sums that aren't
-  proved safe are checked at run time. So are the rules that only a service that's playing tries a
-  move, and that nobody leaves a game that's over.
-- They take as given the deadlines, the counts of missed turns and the time that the referee reads.
-  They don't say when the server ends a connection.
-- They take as given which seats are computers' when a game begins, and at what level.
-- They take as given the keys on file, the count of players who are cut off, and that no two
-  connections have the same session id.
-- They don't cover the words of the news, or its delivery.
+- They assume that the numbering of squares and patches, the owner of each goat, and constants such
+  as the prices, the fine and the 12 turns of regrowth are right. The scorekeeping test below has
+  its own copy of these.
+- They say what a step does if it finishes. Checking and making a move is proved never to crash or
+  hang, but the rest of a turn, and of the server, is only tested for that. Indexes and sums that
+  aren't proved safe are checked at run time. So are the rules that only a service that's playing
+  tries a move, and that nobody leaves a game that's over.
+- They assume that the deadlines, the time, and the counts of missed turns and of players who are
+  cut off are right, and that no two connections have the same id.
+- They don't cover the words of the news, its delivery, or when the server ends a connection.
 
 ## What's only tested
 - Which of equally good squares a goat eats.
 - How a game starts: the garden's layout, the first stakes and ropes, the panels and empty accounts.
 - The maps, messages and commands, including the reason that's given for a refusal.
-- That the lobby seats each connection rightly, passes a lawful move on, and keeps what came of it.
+- That the server seats each person rightly, plays a lawful move that they type, keeps what came of
+  it, and ends no game early.
 - Joining, leaving, the clocks, shutting down and players who act at once, on a simulated network.
-  So it's only tested that a silent rival can't hold up a game, that silence costs a seat no sooner
-  than the third missed turn, and that a shutdown names no winner.
+  So it's only tested that a silent rival can't hold up a game, and that silence costs a seat no
+  sooner than the third missed turn. A shutdown is meant to name no winner, but REVIEWS.md has two
+  rare cases in which it does.
 - That a key is told only to its player and ends with its seat, that a name is freed when a held
   seat ends, and that no more than 10,000 are cut off. Keys are 62 bits from the system's random
   source. Their form and spread are tested, and wrong guesses aren't limited.
@@ -169,10 +176,10 @@ seat. Held seats are first come, first served, so one client can use them all.
 - That each computer's turn is taken, in order, with the move that it chose, and that a person's
   clock starts with their own turn. So it's only tested that computers never cost anyone a turn.
 
-src/books.tests plays random games, with and without services that leave, beside separate books
-that are kept from the opening layout and the moves alone. They have to agree on which moves are
-refused, and on every meal, payout, square and leader. Reach is compared with a search of every
-path, and a computer's choice with a plain model of its rules. On the built server,
+The scorekeeping test, src/books.tests, plays random games, with and without services that leave,
+beside separate books that are kept from the opening layout and the moves alone. They have to agree
+on which moves are refused, and on every meal, payout, square and leader. Reach is compared with a
+search of every path, and a computer's choice with a plain model of its rules. On the built server,
 test/many_games.py plays fifty games at once, and test/held_seats.py cuts off 10,000 players and
 then one more. test/busy_computers.py times a hard computer on a quiet server, including one that's
 just been handed a service, and other people's answers while 300 hard computers play.
