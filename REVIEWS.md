@@ -49,3 +49,53 @@ These look deliberate, but each could hurt a player. The worst comes first.
 - **Keys travel as plain text, and wrong guesses aren't limited.** Anyone who can read the traffic
   can take a seat. Guessing is little risk: one connection managed 1.1 million tries a second, at
   which hitting one of 10,000 keys would take about 13 years.
+
+## 2027-01-07, at 7d5a606
+
+This looked where the review above didn't. The code is the same, so that bug and those gaps stand.
+
+### What was tried
+All but the last item was on the built server.
+
+- 987 games with many fences and long ropes, beside a separate model of `try`, `reach`, the reasons
+  for refusals, the meals and payouts in the news, and the final sums. That was about 142,000 tries,
+  47,000 reaches and 2,000 fences that would strand a goat. All agreed.
+- 10,000 held seats running out together, in real time. Every key and name was freed, and so was
+  the memory. 150,000 games in a row on two connections leaked nothing.
+- A full server, with 14,936 connections and 9,990 held seats, and its shutdown. Everyone was told.
+- 50,000 commands in one write, a burst of blank lines from 7,000 connections, 6,000 hard computers
+  on one processor, and a hard computer with eight ropes of 6 in mid-garden (0.09 seconds a move).
+- Names that look like HTTP, telnet's opening bytes, control bytes and Unicode spaces.
+- Memory limits from 32 to 256 MB.
+- Whether a seat has an edge, over 300 games of equal computers for each level and size. None is
+  large. With three, the wins by seat were 104, 86 and 114 for easy, and 98, 102 and 111 for hard.
+
+### Bugs
+**1. With little memory, abandoned games jam the server, and it doesn't recover.** It takes a small
+limit: it happened at 32, 40 and 48 MB, and not at 56 or 64. README.md gives no least size. Stet's
+advice for a 64 MB container is a limit of about 42 MB.
+
+- *Input.* Start the server with `STET_MEMORY=48M`. Ann types `new 2`, bob `join 1`, and ann `pass`.
+  Bob stays silent. Another client then connects, gives a new name, types `new 4 easy easy easy`,
+  reads the board and drops, over and over until its connection is reset. That took 9,339 times and
+  about a second. It does nothing more.
+- *The right answer.* Bob's turn is passed after two minutes, and each abandoned game is gone after
+  about six, as at 56 MB. Turning newcomers away meanwhile would be fair. NOTES.md says that "A
+  person's turn is passed two minutes after it begins. Three such turns in a row lose the seat", and
+  its rule 7 that a silent rival "can't hold up my game for long".
+- *What it did.* After 136 seconds bob's turn still hadn't been passed. Ann then typed `pass`, and
+  her connection was reset with no message. Each newcomer and each `back KEY` that I tried was reset
+  too, up to nine minutes in, when I stopped it. Its memory hadn't fallen. The log had the panic `the
+  shared state can't grow, because the process is near its memory limit`, and had reached 215 MB. It
+  grew by 30 MB a minute, with `couldn't time out a turn in game N: "the work panicked"`.
+
+### Gaps for the owner to decide
+- **A full server keeps no room for a player who's coming back.** Ann dropped, a stranger took her
+  connection's place, and she got `The server is full. Try again later.` before she could give her
+  key. Her clock runs on meanwhile. She got the same while her old connection was still open. One
+  client on the same machine filled the server in under three seconds.
+- **A stranger can take or hide the game that I opened for a friend.** Ann typed `new 2` for bob. A
+  stranger joined it and dropped, so bob was refused, and ann was left waiting for a cut-off rival.
+  Before that, twenty idle connections with newer games had pushed hers off `games`.
+- **A blank line at the name prompt is answered as a bad name.** A test asks for that, but NOTES.md
+  says that a blank line is ignored. It does no harm, and one of the two should change.
