@@ -67,3 +67,11 @@ def start_game(first_name, second_name):
     number = first.ask(f"{first_name}\nnew 2", "Others can type").split()[-1]
     joined = second.ask(f"{second_name}\njoin {number}", "Round 1")
     return [first, second], [key_in(first.read_until("Round 1")), key_in(joined)]
+
+
+def abandon(name, *lines):
+    """Gives a name, types the lines, and drops. Returns the key of the game that they began."""
+    client = Client()
+    key = key_in(client.ask("\n".join([name, *lines]), "Round 1"))
+    client.drop()
+    return key
