@@ -30,6 +30,7 @@ None.
 18. Handing my service to a computer changes nothing in the garden, nobody's coins, and not whose
     turn it is.
 19. Only I can hand over my service, and afterwards I have no say in it.
+20. However many games others abandon, mine goes on, with its clock and its computers.
 
 ## Other rules
 The game's own rules, as the `rules` command gives them, are in src/rulebook.stet. Besides those:
@@ -79,8 +80,7 @@ The game's own rules, as the `rules` command gives them, are in src/rulebook.ste
 - In a game that has begun, a player whose connection ends for any reason but `quit` or a shutdown
   is cut off. Their seat is held and their goats go on earning. Neither dropping nor coming back
   restarts the turn clock or clears the count of missed turns.
-- At most 10,000 players are cut off at once, and computers never count among them. Beyond that, a
-  drop gives up the seat.
+- Computers never count toward the limit on held seats, which README.md gives.
 - Rivals get no message at a drop or a return, but are shown `Waiting for ann, who is cut off.`
 - Each person in each game has a new key of 12 lower-case letters and digits, which only they are
   told. It works any number of times, until the seat is given up or lost or the game ends.

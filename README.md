@@ -79,8 +79,15 @@ has the key can do this, so keep it to yourself.
 
 The clock doesn't stop: a turn is passed after two minutes, and the third in a row loses the seat.
 You can win while you're cut off. The key works until you leave, quit or lose the seat, or the game
-ends. The server holds seats for up to 10,000 players at once, and beyond that a drop gives up the
-seat. Held seats are first come, first served, so one client can use them all.
+ends.
+
+## Limits
+They depend on the server's memory limit, which is `STET_MEMORY`, as in `STET_MEMORY=256M`, or else
+the container's or the machine's. Below 32M it refuses to start, says why, and exits with 2.
+
+**Held seats.** With 256M or more, the server holds seats for up to 10,000 players at once. With
+less it holds fewer in proportion, so 1,875 at 48M and 1,250 at 32M. Beyond that, a drop gives up
+the seat. Held seats are first come, first served, so one client can use them all.
 
 ## What's proved
 These are proved of the game's rules. Most are claims in src/game.stet.
@@ -134,9 +141,9 @@ and that `games` doesn't give up your seat.
 - **The last person.** Once a seat is given up, handed over or lost, its game, waiting or begun,
   either is gone or still has a person in it. That leaving, quitting or dropping from a waiting game
   does give up the seat is only tested.
-- **Drops.** While fewer than 10,000 players are counted as cut off, a drop from a game that has
-  begun leaves you your name, seat and key. It changes no game, clock or count of missed turns
-  (src/lobby.stet).
+- **Drops.** While fewer players are counted as cut off than the limit on held seats, a drop from a
+  game that has begun leaves you your name, seat and key. It changes no game, clock or count of
+  missed turns (src/lobby.stet). That limit follows from the memory as above (src/capacity.stet).
 - **Coming back.** A key is accepted exactly when it's in the server's records, and gives the new
   connection its owner's seat. That changes no other player, and no game, key, clock or count of
   missed turns (src/returning.stet).
@@ -167,8 +174,9 @@ and that `games` doesn't give up your seat.
   sooner than the third missed turn. A shutdown is meant to name no winner, but REVIEWS.md has two
   rare cases in which it does.
 - That a key is told only to its player and ends with its seat, that a name is freed when a held
-  seat ends, and that no more than 10,000 are cut off. Keys are 62 bits from the system's random
-  source. Their form and spread are tested, and wrong guesses aren't limited.
+  seat ends, and that no more seats are held than the limit. Keys are 62 bits from the system's
+  random source. Their form and spread are tested, and wrong guesses aren't limited.
+- That the server reads its memory limit, and that abandoned games fit in it.
 - Adding and naming computers, what is sent around their turns, and that a game goes on while it has
   a person and a rival.
 - The name of a computer that takes over, who is told of it, and that it plays the turn if that was
@@ -183,3 +191,8 @@ search of every path, and a computer's choice with a plain model of its rules. O
 test/many_games.py plays fifty games at once, and test/held_seats.py cuts off 10,000 players and
 then one more. test/busy_computers.py times a hard computer on a quiet server, including one that's
 just been handed a service, and other people's answers while 300 hard computers play.
+test/small_server.py and test/abandoned_games.py abandon thousands of games with little memory.
+
+The scripts in slow/ take minutes, so the gate doesn't run them. After `stet build`:
+
+    PROGRAM=tmp/main PORT=9000 slow/small_server_clocks.py 32M

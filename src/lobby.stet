@@ -4,6 +4,7 @@ part seating, playing, returning, thinking
 
 import shared_state { KeyQueue, SharedState, Table, Tx, Visitor }
 import tasks
+import ./capacity { Capacity }
 import ./command { Action }
 import ./computer { Level }
 import ./game { Game, Move, Service }
@@ -13,9 +14,6 @@ import ./report
 
 // A player who falls further behind than this is disconnected. It holds more than a whole game.
 pub const max_outbox_size = 256 << 10
-
-// Beyond this many, a drop gives up the seat, so that abandoned games can't fill the server.
-const max_cut_off = 10_000
 
 const output_added = tasks.Notify.new()
 
@@ -45,6 +43,7 @@ data Player {
 // Every game here has a person in it, so the limits on connections and on players who are cut off
 // bound all the tables.
 pub type Lobby {
+  capacity: Capacity = Capacity {},
   players: Table<Text, Player> = Table(),
   outboxes: Table<Int, Outbox> = Table(),  // by session id
   open_games: Table<Int, OpenGame> = Table(),
@@ -66,7 +65,9 @@ fn Lobby.visit_tables(edit self, edit visitor: Visitor) {
   @computer_turns.visit(edit visitor)
 }
 
-pub fn new() -> SharedState<Lobby> { shared_state.new(Lobby {}, Lobby.visit_tables) }
+pub fn new(capacity: Capacity = Capacity {}) -> SharedState<Lobby> {
+  shared_state.new(Lobby { capacity }, Lobby.visit_tables)
+}
 
 // The signal that a connection waits on.
 pub fn output_for(session_id: Int) -> tasks.Notify { output_added.derive(session_id) }
@@ -103,7 +104,8 @@ pub fn Lobby.depart(edit self, edit tx: Tx, session: Session) {
   // Within the limit, a drop leaves every game as it was, with its clock and its missed turns. The
   // player keeps their name, their seat and their key.
   spec was = (old @players).get(session.name)
-  claim if was is some(player) and player.place is :playing(_, _) and old @cut_off_count < 10_000 {
+  spec has_room = old @cut_off_count < (old @capacity).held_seats
+  claim if was is some(player) and player.place is :playing(_, _) and has_room {
     identical(@matches, old @matches)
       and identical(@keys, old @keys)
       and @players.get(session.name) is some(held)
@@ -120,7 +122,7 @@ pub fn Lobby.depart(edit self, edit tx: Tx, session: Session) {
   if not @is_current(session) { return }
 
   place = @players.at(session.name).place
-  if place is :playing(_, _) and @cut_off_count < max_cut_off {
+  if place is :playing(_, _) and @cut_off_count < @capacity.held_seats {
     @players.at_to_edit(session.name).session_id = none
     @cut_off_count += 1
   } else {

@@ -122,6 +122,7 @@ test "a drop gives up the seat only while 10,000 are cut off" {
 
 test "whatever players do, they have one place each, and leave nothing behind" (seed: u64) {
   var rng = random.new(seed), state = Lobby {}, tx = Tx.for_test()
+  max_cut_off = state.capacity.held_seats
   elsewhere = max_cut_off - rng.below(6)  // So many are cut off that the limit is soon reached.
   state.cut_off_count = elsewhere
   var sessions = List<Session>(), keys = Map<Text, Text>(), thoughts = List<ComputerTurn>()

@@ -4,8 +4,11 @@
 
 import cli
 import net
+import runtime
 import tasks
+import server/config
 import server/listener
+import ./capacity { Capacity, least_memory }
 import ./computer
 import ./game
 import ./lobby { Shared }
@@ -48,10 +51,15 @@ data Options is cli.Cli {
   listen: net.Address,  // where players connect
 }
 
-// The exit code is 2 for a bad option, and 1 for any other failure.
+// The exit code is 2 for a bad option or too little memory, and 1 for any other failure.
 fn main() {
   Options { listen: address } = cli.read<Options>("goats")
-  with Shared = lobby.new() {
+  memory = runtime.read(:memory_limit)
+  if memory is some(bytes) and bytes < least_memory {
+    fail config.invalid("STET_MEMORY", "the server needs at least {least_memory >> 20}M of memory")
+  }
+
+  with Shared = lobby.new(Capacity(memory)) {
     has_listened = listener.serve(
       address.host,
       address.port,

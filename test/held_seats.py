@@ -2,17 +2,15 @@
 """Cuts off as many players as the built server holds seats for, and then one more."""
 from harness import Client, running_server, start_game
 
-MAX_CUT_OFF = 10_000
 
-
-def main():
-    keys, games = [], MAX_CUT_OFF // 2
+def main(held_seats):
+    keys, games = [], held_seats // 2
     for number in range(1, games + 1):
         players, pair = start_game(f"a{number}", f"b{number}")
         keys += pair
         for player in players:
             player.drop()
-    assert len(set(keys)) == MAX_CUT_OFF
+    assert len(set(keys)) == held_seats
 
     # There's no room for one more, so this drop gives up the seat.
     (leaver, rival), (lost_key, _) = start_game("leaver", "rival1")
@@ -30,4 +28,7 @@ def main():
 
 
 with running_server():
-    main()
+    main(10_000)
+for memory, held_seats in [("256M", 10_000), ("32M", 1_250)]:
+    with running_server(STET_MEMORY=memory):
+        main(held_seats)
