@@ -974,3 +974,48 @@ test "handing over during a shutdown names no winner" with scenarios {
     expect heard.ends_with("The server is shutting down. Goodbye.\n") and not heard.contains(" win")
   })
 }
+
+const shutting_down = "The server is shutting down. Goodbye.\n"
+
+// Ann and bob pass until only bob's last turn is left. Returns with nothing left to read.
+fn pass_until_the_last_turn() {
+  for turn in 0..47 { _ = send(["ann", "bob"][turn % 2], "pass\n") }
+  expect receive("bob").ends_with("Round 24 of 24. Your turn: stake, rope, fence or pass.\n")
+}
+
+test "a line that's finished during a shutdown doesn't end the game" with scenarios {
+  (before, after) = each(("le", "ave\n"), ("pa", "ss\n"))
+  with_server(() => {
+    start_game(["ann", "bob"])
+    if before == "pa" { pass_until_the_last_turn() }
+    _ = send("ann", "pa")
+    _ = send("bob", before)
+    _ = tasks.all(send_sigterm, () => {
+      wait(300ms)
+      send("bob", after)
+    })
+
+    expect receive("ann") == shutting_down
+  })
+}
+
+// Ann misses two turns, and bob passes on his. Returns 0.4 seconds before her third runs out.
+fn wait_until_ann_is_almost_out() {
+  for _ in 1..=2 {
+    wait(121s)
+    _ = send("bob", "pass\n")
+    _ = receive("ann")
+  }
+
+  wait(119.4s)  // The last two steps took 0.1 seconds each.
+}
+
+test "a third missed turn that runs out during a shutdown doesn't end the game" with scenarios {
+  with_server(() => {
+    start_game(["ann", "bob"])
+    wait_until_ann_is_almost_out()
+    _ = write_bytes("bob", "bo", 0s)
+    send_sigterm()
+    for name in ["ann", "bob"] { expect receive(name) == shutting_down }
+  })
+}
