@@ -36,6 +36,11 @@ claim never uses lobby.Lobby.withdraw except [
   lobby.Lobby.time_out,
 ]
 
+// Only a move or a withdrawal can give a game a result. Each function that's listed here claims to
+// make neither once a shutdown has begun.
+claim never uses lobby.Lobby.play except [talk.handle_line, referee.time_out, thinkers.play_turn]
+claim never uses lobby.Lobby.withdraw except [talk.handle_line, referee.time_out, talk.depart]
+
 // A service changes its name only when it's handed over.
 claim never uses game.Game.rename except [lobby.Lobby.hand_over]
 

@@ -1019,3 +1019,66 @@ test "a third missed turn that runs out during a shutdown doesn't end the game" 
     for name in ["ann", "bob"] { expect receive(name) == shutting_down }
   })
 }
+
+// Sends a line's first byte before a shutdown, and the rest during it. Returns all that's heard.
+fn finish_during_shutdown(connection: Str, line: Str) -> Text {
+  _ = send("visitor", "d")  // An unfinished line keeps the server up for a few seconds.
+  _ = send(connection, line[..1])
+  (_, reply) = tasks.all(send_sigterm, () => {
+    wait(300ms)
+    send(connection, "{line[1..]}\n")
+  })
+
+  reply + receive(connection)
+}
+
+test "whatever is typed during a shutdown, those still in a game are told only of the shutdown"
+    with scenarios {
+  set_time_limit(120s)
+  has_begun = each(true, false)
+  line = each(
+    "pass",
+    "rope a 1",
+    "rope c 1",
+    "try pass",
+    "board",
+    "reach a",
+    "help",
+    "rules",
+    "games",
+    "new 2",
+    "join 1",
+    "add easy",
+    "leave",
+    "leave easy",
+    "quit",
+    "mow",
+    "x".repeat(300),
+  )
+  answer = match line {
+    "quit" => "Goodbye.\n"
+    "leave easy" if not has_begun => shutting_down
+    "leave" | "leave easy" => "You've left the game.\n{shutting_down}"
+    else => shutting_down
+  }
+
+  with_server(() => {
+    for name in ["ann", "bob"] { arrive(name) }
+    _ = send("ann", if has_begun { "new 2\n" } else { "new 3\n" })
+    _ = send("bob", "join 1\n")
+    expect finish_during_shutdown("ann", line) == answer
+    expect receive("bob") == shutting_down
+  })
+}
+
+test "nobody takes a seat during a shutdown, by opening, joining or coming back" with scenarios {
+  way = each(0..3)
+  with_server(() => {
+    keys = start_game_for_keys(["ann", "bob"])
+    _ = send("cy", "cy\nnew 2\n")
+    lines: List<Text> = ["di\nnew 2 easy", "di\njoin 2", "back {keys[0]}"]
+    heard = finish_during_shutdown("new", lines[way])
+    expect (heard.cut_text("type new 2 easy.\n").1 else heard) == shutting_down
+    for name in ["ann", "bob", "cy"] { expect receive(name) == shutting_down }
+  })
+}

@@ -1,7 +1,8 @@
 // Keeps every game moving, whatever its players do.
 import shared_state
 import tasks
-import ./lobby { Shared }
+import server/listener
+import ./lobby { Lobby, Shared }
 
 pub fn keep_time() {
   while tasks.sleep(1s) is :woke {
@@ -16,5 +17,8 @@ pub fn keep_time() {
 }
 
 fn time_out(id: Int, now: MonotonicTime) {
+  claim before Lobby.play(_, _, _, _, _) { last listener.is_draining returned false }
+  claim before Lobby.withdraw(_, _, _, _) { last listener.is_draining returned false }
+
   shared_state.change(Shared, (state, tx) => state.time_out(edit tx, id, now))
 }

@@ -21,6 +21,8 @@ pub const options: listener.Options = listener.Options {
 unique type Presence { session: Session } cleanup depart(session)
 
 fn depart(session: Session) {
+  claim before Lobby.withdraw(_, _, _, _) { last listener.is_draining returned false }
+
   // A shutdown ends the connections one by one, and that mustn't leave the last player the winner.
   if listener.is_draining() { return }
   shared_state.change(Shared, (state, tx) => state.depart(edit tx, session))
@@ -50,6 +52,9 @@ pub fn handle_connection(edit connection: listener.Connection) {
 
 // Every reply goes through the outbox, which keeps it in order with news of the game.
 fn handle_line(session: Session, line: Str) {
+  claim before Lobby.play(_, _, _, _, _) { last listener.is_draining returned false }
+  claim before Lobby.withdraw(_, _, _, _) { last listener.is_draining returned false }
+
   request = command.parse(line) catch e { return refuse(session, e.hint) }
   is_draining = listener.is_draining()
   shared_state.change(Shared, (state, tx) => {

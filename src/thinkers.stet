@@ -2,8 +2,9 @@
 import cores
 import shared_state
 import tasks
+import server/listener
 import ./computer
-import ./lobby { ComputerTurn, Shared }
+import ./lobby { ComputerTurn, Lobby, Shared }
 
 pub fn play_turns() {
   tasks.workers(
@@ -21,6 +22,8 @@ pub fn play_turns() {
 }
 
 fn play_turn(turn: ComputerTurn) {
+  claim before Lobby.play(_, _, _, _, _) { last listener.is_draining returned false }
+
   // With no deadline, only the end of the server can cut this short.
   move = cores.compute(() => computer.choose(turn.game, turn.level)) else return
   shared_state.change(Shared, (state, tx) => state.play_for_computer(edit tx, turn, move))
