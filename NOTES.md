@@ -88,8 +88,9 @@ The game's own rules, as the `rules` command gives them, are in src/rulebook.ste
   and missed news isn't replayed.
 - If the old connection is still open, it's sent what was waiting for it, told that the seat has
   moved, and ended. Nothing that it sends afterwards has any effect, and nor does its ending.
-- A shutdown ends each game with no result. The players are only told that it's shutting down, even
-  if one of them drops or quits in its last seconds.
+- Once a shutdown has begun, no line, drop, clock or computer changes a game. Those still in one,
+  waiting or begun, are told only that it's shutting down, and so is anyone who types `new`, `join`
+  or `back KEY`. Someone who leaves or quits still gets their own answer, but no rival hears of it.
 - A connection ends at a line of over 256 bytes, after a minute of not reading, or once 256 KB is
   waiting to be sent to it. It also ends after a minute of silence at the name prompt or an hour
   later on, but never for silence while its player is in a game that has begun.

@@ -147,6 +147,9 @@ and that `games` doesn't give up your seat.
 - **Coming back.** A key is accepted exactly when it's in the server's records, and gives the new
   connection its owner's seat. That changes no other player, and no game, key, clock or count of
   missed turns (src/returning.stet).
+- **A shutdown.** The server plays a move or makes a service leave, for a person, a clock or a
+  computer, only if its latest check found that no shutdown had begun (src/main.stet). It's only
+  tested that the players are then told nothing but goodbye.
 - **One connection.** Only your current connection can move, leave, hand over or quit for you. A
   command from an older one changes nothing, and its ending changes no player, game or key
   (src/talk.stet).
@@ -171,8 +174,7 @@ and that `games` doesn't give up your seat.
   it, and ends no game early.
 - Joining, leaving, the clocks, shutting down and players who act at once, on a simulated network.
   So it's only tested that a silent rival can't hold up a game, and that silence costs a seat no
-  sooner than the third missed turn. A shutdown is meant to name no winner, but REVIEWS.md has two
-  rare cases in which it does.
+  sooner than the third missed turn.
 - That a key is told only to its player and ends with its seat, that a name is freed when a held
   seat ends, and that no more seats are held than the limit. Keys are 62 bits from the system's
   random source. Their form and spread are tested, and wrong guesses aren't limited.

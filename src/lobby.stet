@@ -147,6 +147,11 @@ pub fn Lobby.dismiss(edit self, edit tx: Tx, name: Str, farewell: Str) {
   if @players.at(name).session_id is some(id) { @outboxes.at_to_edit(id).is_last = true }
 }
 
+// Whether the player is in a game, waiting or begun.
+pub fn Lobby.has_seat(self, session: Session) -> Bool {
+  @is_current(session) and @players.at(session.name).place is not :hall
+}
+
 pub fn Lobby.is_playing(self, session: Session) -> Bool {
   @is_current(session) and @players.at(session.name).place is :playing(_, _)
 }

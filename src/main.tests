@@ -441,10 +441,10 @@ test "a shutdown doesn't hand the game to a player whose line is still arriving"
     _ = send("bob", "rope c")
     _ = tasks.all(send_sigterm, () => {
       wait(1s)
-      expect send("ann", "pass\n").starts_with("ann passes.")
+      expect send("ann", "pass\n") == shutting_down
     })
 
-    expect receive("bob").ends_with("fence or pass.\nThe server is shutting down. Goodbye.\n")
+    expect receive("bob") == shutting_down
   })
 }
 
@@ -479,11 +479,7 @@ test "whatever its players are doing, a shutdown ends a game with no leaver and 
       tasks.map_index(names.size, i => send(names[i], lines.get(i)?.1 else ""))
     })
 
-    for i, reply in replies {
-      heard = reply + receive(names[i])
-      expect heard.lines().filter(line => line.contains("has left") or line.contains(" win")) == []
-      expect heard.ends_with("The server is shutting down. Goodbye.\n")
-    }
+    for i, reply in replies { expect reply + receive(names[i]) == shutting_down }
   })
 }
 

@@ -20,5 +20,6 @@ fn time_out(id: Int, now: MonotonicTime) {
   claim before Lobby.play(_, _, _, _, _) { last listener.is_draining returned false }
   claim before Lobby.withdraw(_, _, _, _) { last listener.is_draining returned false }
 
+  if listener.is_draining() { return }
   shared_state.change(Shared, (state, tx) => state.time_out(edit tx, id, now))
 }

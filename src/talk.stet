@@ -9,6 +9,7 @@ import ./rulebook
 
 const max_line_size = 256
 const max_silence = 1h  // A player may wait a long time for rivals.
+const shutting_down = "The server is shutting down. Goodbye."
 
 pub const options: listener.Options = listener.Options {
   files_per_connection: 0,
@@ -55,17 +56,18 @@ fn handle_line(session: Session, line: Str) {
   claim before Lobby.play(_, _, _, _, _) { last listener.is_draining returned false }
   claim before Lobby.withdraw(_, _, _, _) { last listener.is_draining returned false }
 
-  request = command.parse(line) catch e { return refuse(session, e.hint) }
   is_draining = listener.is_draining()
+  request = command.parse(line) catch e { return refuse(session, e.hint, is_draining) }
   shared_state.change(Shared, (state, tx) => {
     obey(edit state, edit tx, session, request, is_draining)
   }) catch e {
-    refuse(session, e.reason)
+    refuse(session, e.reason, is_draining)
   }
 }
 
-fn refuse(session: Session, reason: Str) {
+fn refuse(session: Session, reason: Str, is_draining: Bool) {
   shared_state.change(Shared, (state, tx) => {
+    if is_draining and state.has_seat(session) { return }
     if state.is_current(session) { state.tell(edit tx, session.name, "No: {reason}") }
   })
 }
@@ -85,6 +87,10 @@ fn obey(edit state: Lobby, edit tx: Tx, session: Session, request: Command, is_d
   if not state.is_current(session) { return }
 
   name = session.name
+  if is_draining and (state.has_seat(session) or request is :new_game(_, _) | :join(_)) {
+    return state.dismiss(edit tx, name, farewell_in_shutdown(request, state.is_playing(session)))
+  }
+
   match request {
     :help => state.tell(edit tx, name, command.help)
     :rules => state.tell(edit tx, name, rulebook.text)
@@ -94,10 +100,17 @@ fn obey(edit state: Lobby, edit tx: Tx, session: Session, request: Command, is_d
     :add(level) => state.add_computer(edit tx, name, level)
     :leave => state.leave(edit tx, name)
     :hand_over(level) => state.hand_over(edit tx, name, level)
-    :quit if is_draining => state.dismiss(edit tx, name, "Goodbye.")  // Nobody is to win by it.
     :quit => state.quit(edit tx, name)
     :in_game(action) => state.act(edit tx, name, action)
   }
+}
+
+// No game changes during a shutdown, so leaving one just ends the connection, as anything else
+// does.
+fn farewell_in_shutdown(request: Command, is_playing: Bool) -> Text {
+  if request is :quit { return "Goodbye." }
+  is_leaving = request is :leave or (request is :hand_over(_) and is_playing)
+  if is_leaving { "You've left the game.\n{shutting_down}" } else { shutting_down }
 }
 
 // Asks for a name until the player gives one that's free, or a seat's key. Returns none if they
@@ -108,6 +121,7 @@ fn greet(edit connection: listener.Connection) -> Presence? {
     connection.mark_idle()
     line = connection.read_line(max_line_size).trim().lower_ascii().utf8_lossy()
     if command.parse_back(line) is some(key) {
+      if listener.is_draining() { fail listener.EndReason.draining }
       session = shared_state.change(Shared, (state, tx) => state.come_back(edit tx, key)) else {
         connection.send("No: no seat is held for that key. What's your name?\n")
         continue
@@ -138,7 +152,8 @@ fn greet(edit connection: listener.Connection) -> Presence? {
 pub fn send_goodbye(socket: net.Conn, reason: listener.EndReason) {
   farewell = match reason {
     :full => "The server is full. Try again later.\n"
-    :draining => "The server is shutting down. Goodbye.\n"
+    :draining => "{shutting_down}\n"
+    :idle | :too_long if listener.is_draining() => "{shutting_down}\n"
     :idle => "You've been silent for too long. Goodbye.\n"
     :too_long => "That line is too long. Goodbye.\n"
     :stopped(_) | :closed | :aborted => return

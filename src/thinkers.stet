@@ -26,5 +26,6 @@ fn play_turn(turn: ComputerTurn) {
 
   // With no deadline, only the end of the server can cut this short.
   move = cores.compute(() => computer.choose(turn.game, turn.level)) else return
+  if listener.is_draining() { return }
   shared_state.change(Shared, (state, tx) => state.play_for_computer(edit tx, turn, move))
 }
