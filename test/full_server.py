@@ -1,6 +1,8 @@
 #!/usr/bin/env python3
 """Fills the built server's connections, and checks who can still get in."""
-from harness import Client, running_server, start_game
+import random
+
+from harness import Client, key_in, running_server, start_game
 
 FULL = "The server is full. Try again later.\n"
 NO_SEAT = "No: no seat is held for that key. What's your name?\n"
@@ -23,5 +25,48 @@ def come_back_past_strangers():
     assert bob.lines.read() == "Your seat has moved to another connection. Goodbye.\n"
 
 
+def count_free_connections():
+    """Holds callers at the name prompt until one is turned away, and then lets them all go."""
+    callers = []
+    while (caller := Client()).greeting != FULL:
+        assert caller.ask("back aaaaaaaaaaaa", "\n") == NO_SEAT  # A silent one could be evicted.
+        callers.append(caller)
+    for each in [*callers, caller]:
+        each.drop()
+    return len(callers)
+
+
+def come_and_go(rng):
+    """Whoever comes and goes, a name is refused just when it would take a kept connection."""
+    room = count_free_connections()
+    kept = (room + 9) // 10
+    connected, keys, refusals = {}, {}, 0
+    for step in range(8 * room):
+        habit = rng.choices(["arrive", "drop", "return"], [4, 1, 1])[0] if connected else "arrive"
+        if habit == "drop" or len(connected) == room:
+            connected.pop(rng.choice(list(connected))).drop()
+        elif habit == "return":
+            name, caller = rng.choice(list(keys)), Client()
+            assert caller.ask(name, "\n").startswith("No: that name is taken.")
+            assert caller.ask("", "\n").startswith("No: a name is 1 to 12")
+            assert caller.ask(f"back {keys[name]}", "\n") == f"Welcome back, {name}.\n"
+            if name in connected:
+                connected[name].drop()
+            connected[name] = caller
+        elif room - len(connected) > kept:
+            name, caller = f"p{step}", Client()
+            keys[name] = key_in(caller.ask(f"{name}\nnew 2 easy", "Your turn"))
+            connected[name] = caller
+        else:
+            caller = Client()
+            assert caller.ask("late", "\n") == FULL, f"got in past {len(connected)} of {room}"
+            caller.drop()
+            refusals += 1
+    assert refusals > 0 and count_free_connections() == room - len(connected)
+
+
 with running_server(STET_MEMORY="256M"):
     come_back_past_strangers()
+for megabytes in [32, 39, 40, 41, 100]:
+    with running_server(STET_MEMORY=f"{megabytes}M"):
+        come_and_go(random.Random(megabytes))

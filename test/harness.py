@@ -34,7 +34,7 @@ class Client:
     def __init__(self):
         self.socket = socket.create_connection(("127.0.0.1", PORT), 30)
         self.lines = self.socket.makefile(encoding="ascii")
-        self.read_until("What's your name?")
+        self.greeting = self.lines.readline()
 
     def read_until(self, *markers):
         """Returns the lines up to and including the first that has one of the markers."""
