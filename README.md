@@ -89,6 +89,12 @@ the container's or the machine's. Below 32M it refuses to start, says why, and e
 less it holds fewer in proportion, so 1,875 at 48M and 1,250 at 32M. Beyond that, a drop gives up
 the seat. Held seats are first come, first served, so one client can use them all.
 
+**Connections.** There's room for one for each megabyte, up to about three quarters of the limit on
+open files. A tenth of them, rounded up, are kept for coming back, so 26 of the 256 at 256M. While
+players with names hold all the others, `back KEY` works as usual, but a new name gets `The server
+is full. Try again later.` and its connection ends. Once that tenth is taken too, even by callers at
+the name prompt, everyone is turned away with those words.
+
 ## What's proved
 These are proved of the game's rules. Most are claims in src/game.stet.
 
@@ -147,6 +153,8 @@ and that `games` doesn't give up your seat.
 - **Coming back.** A key is accepted exactly when it's in the server's records, and gives the new
   connection its owner's seat. That changes no other player, and no game, key, clock or count of
   missed turns (src/returning.stet).
+- **A full server.** A free name is turned away exactly when the connections that are counted as
+  having names leave no more than the kept tenth (src/lobby.stet, src/capacity.stet).
 - **A shutdown.** The server plays a move or makes a service leave, for a person, a clock or a
   computer, only if its latest check found that no shutdown had begun (src/main.stet). It's only
   tested that the players are then told nothing but goodbye.
@@ -178,7 +186,7 @@ and that `games` doesn't give up your seat.
 - That a key is told only to its player and ends with its seat, that a name is freed when a held
   seat ends, and that no more seats are held than the limit. Keys are 62 bits from the system's
   random source. Their form and spread are tested, and wrong guesses aren't limited.
-- That the server reads its memory limit, and that abandoned games fit in it.
+- That the server reads its limits on memory and connections, and that abandoned games fit in them.
 - Adding and naming computers, what is sent around their turns, and that a game goes on while it has
   a person and a rival.
 - The name of a computer that takes over, who is told of it, and that it plays the turn if that was
@@ -194,6 +202,7 @@ test/many_games.py plays fifty games at once, and test/held_seats.py cuts off 10
 then one more. test/busy_computers.py times a hard computer on a quiet server, including one that's
 just been handed a service, and other people's answers while 300 hard computers play.
 test/small_server.py and test/abandoned_games.py abandon thousands of games with little memory.
+test/full_server.py fills the connections.
 
 The scripts in slow/ take minutes, so the gate doesn't run them. After `stet build`:
 

@@ -9,11 +9,12 @@ const most_held_seats = 10_000
 const ample_memory = 256 << 20
 
 pub data Capacity {
-  held_seats: Size = most_held_seats,  // Beyond this many, a drop gives up the seat.
+  held_seats: Size = most_held_seats,        // Beyond this many, a drop gives up the seat.
+  named_connections: Size = Size.largest(),  // The other connections are kept for coming back.
 }
 
-// `memory` is the process's limit in bytes, if it has one.
-pub fn Capacity.new(memory: Size?) -> Capacity {
+// `memory` is the process's limit in bytes, if it has one. `connections` is the listener's limit.
+pub fn Capacity.new(memory: Size?, connections: Size) -> Capacity {
   claim if memory is some(bytes) and bytes < 256 << 20 {
     result.held_seats == 10_000 * bytes / (256 << 20)
   } else {
@@ -23,6 +24,13 @@ pub fn Capacity.new(memory: Size?) -> Capacity {
   // However little memory there is, held seats of even 5 KB each leave four fifths of it.
   claim if memory is some(bytes) { result.held_seats * (5 << 10) <= bytes / 5 }
 
+  // A tenth of the connections is kept, rounded up.
+  spec kept = connections - result.named_connections
+  claim connections <= 10 * kept < connections + 10
+
   usable = min(memory else ample_memory, ample_memory)
-  Capacity { held_seats: most_held_seats * usable / ample_memory }
+  Capacity {
+    held_seats: most_held_seats * usable / ample_memory,
+    named_connections: connections - connections.ceil_div(10),
+  }
 }

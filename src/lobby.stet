@@ -72,12 +72,22 @@ pub fn new(capacity: Capacity = Capacity {}) -> SharedState<Lobby> {
 // The signal that a connection waits on.
 pub fn output_for(session_id: Int) -> tasks.Notify { output_added.derive(session_id) }
 
-// Returns none if the name is taken.
-pub fn Lobby.arrive(edit self, name: Name) -> Session? {
-  if @players.has(name) { return none }
+pub type Arrival = admitted(Session) | name_taken | server_full
+
+pub fn Lobby.arrive(edit self, name: Name) -> Arrival {
+  // A free name gets in just while it leaves the kept connections alone.
+  claim (result is :name_taken) == (old @players).has(name)
+  claim (result is :server_full)
+    == (result is not :name_taken and (old @outboxes).size() >= @capacity.named_connections)
+  claim if result is not :admitted(_) { identical(self, old self) }
+
+  if @players.has(name) { return :name_taken }
+
+  // Each connection that has a name has an outbox until it ends, even if its seat has moved.
+  if @outboxes.size() >= @capacity.named_connections { return :server_full }
   session = @open_session(name)
   @players.put(name, Player { session_id: session.id })
-  session
+  :admitted(session)
 }
 
 fn Lobby.open_session(edit self, name: Str) -> Session {

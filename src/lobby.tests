@@ -1,7 +1,10 @@
 import random
 import ./game { example_game, square }
 
-fn Lobby.admit(edit self, name: Name) -> Session { @arrive(name) else panic("the name is taken") }
+fn Lobby.admit(edit self, name: Name) -> Session {
+  :admitted(session) = @arrive(name) else panic("the name is taken")
+  session
+}
 
 fn Lobby.session_of(self, name: Str) -> Session {
   Session { id: @players.at(name).session_id else panic("cut off"), name }
@@ -112,7 +115,7 @@ test "a drop gives up the seat only while 10,000 are cut off" {
   state.cut_off_count = 9_999
   for name in ["ann", "bob"] { state.depart(edit tx, state.session_of(name)) }
   expect state.matches.at(1).game.seats() == [0, 2, 3]
-  expect state.come_back(edit tx, keys[1]) is none and state.arrive("bob") is not none
+  expect state.come_back(edit tx, keys[1]) is none and state.arrive("bob") is :admitted(_)
 
   // Ann's return makes room for cy.
   expect state.come_back(edit tx, keys[0]) is not none
@@ -127,7 +130,7 @@ test "whatever players do, they have one place each, and leave nothing behind" (
   state.cut_off_count = elsewhere
   var sessions = List<Session>(), keys = Map<Text, Text>(), thoughts = List<ComputerTurn>()
   for _ in 0..120 {
-    if state.arrive("p{rng.below(5)}") is some(arrived) { sessions.push(arrived) }
+    if state.arrive("p{rng.below(5)}") is :admitted(arrived) { sessions.push(arrived) }
 
     // A computer's thinking may outlast several of the players' commands.
     if rng.chance(0.6) and state.next_computer_turn() is some(turn) { thoughts.push(turn) }
@@ -596,4 +599,14 @@ test "a handover that just beats the referee costs the service nothing" {
   state.play_computer_turns()
   expect state.sent_to("bob").starts_with("easy-1 ")
   expect state.overdue_games(now + 119s) == [] and state.overdue_games(now + 120s) == [1]
+}
+
+test "a connection counts toward a full server until it ends, even if its seat has moved" {
+  var state = lobby_with_game(["ann", "bob"]), tx = Tx.for_test()
+  state.capacity.named_connections = 3
+  earlier = state.session_of("ann")
+  expect state.come_back(edit tx, state.key_of("ann")) is not none
+  expect state.arrive("cy") is :server_full
+  state.depart(edit tx, earlier)
+  expect state.arrive("cy") is :admitted(_) and state.arrive("di") is :server_full
 }

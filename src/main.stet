@@ -64,7 +64,7 @@ fn main() {
     fail config.invalid("STET_MEMORY", "the server needs at least {least_memory >> 20}M of memory")
   }
 
-  with Shared = lobby.new(Capacity(memory)) {
+  with Shared = lobby.new(Capacity(memory, talk.options.effective_max_connections())) {
     has_listened = listener.serve(
       address.host,
       address.port,

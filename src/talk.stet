@@ -9,6 +9,7 @@ import ./rulebook
 
 const max_line_size = 256
 const max_silence = 1h  // A player may wait a long time for rivals.
+const server_full = "The server is full. Try again later."
 const shutting_down = "The server is shutting down. Goodbye."
 
 pub const options: listener.Options = listener.Options {
@@ -30,7 +31,7 @@ fn depart(session: Session) {
 }
 
 pub fn handle_connection(edit connection: listener.Connection) {
-  presence = greet(edit connection) else return connection.send("Goodbye.\n")
+  presence = greet(edit connection) else return
   session = presence.session
   loop {
     outbox = shared_state.change(Shared, (state, _) => state.take_outbox(session))
@@ -114,7 +115,7 @@ fn farewell_in_shutdown(request: Command, is_playing: Bool) -> Text {
 }
 
 // Asks for a name until the player gives one that's free, or a seat's key. Returns none if they
-// quit.
+// quit or are turned away.
 fn greet(edit connection: listener.Connection) -> Presence? {
   connection.send("Welcome to Goats on Tethers. What's your name?\n")
   loop {
@@ -135,10 +136,21 @@ fn greet(edit connection: listener.Connection) -> Presence? {
       continue
     }
 
-    if name == "quit" { return none }
-    session = shared_state.change(Shared, (state, _) => state.arrive(name)) else {
-      connection.send("No: that name is taken. What's your name?\n")
-      continue
+    if name == "quit" {
+      connection.send("Goodbye.\n")
+      return none
+    }
+
+    session = match shared_state.change(Shared, (state, _) => state.arrive(name)) {
+      :admitted(admitted) => admitted
+      :name_taken => {
+        connection.send("No: that name is taken. What's your name?\n")
+        continue
+      }
+      :server_full => {
+        connection.send("{server_full}\n")
+        return none
+      }
     }
 
     presence = Presence { session }  // This comes first, since sending may fail.
@@ -151,7 +163,7 @@ fn greet(edit connection: listener.Connection) -> Presence? {
 // The listener calls this whenever a connection ends, unless handle_connection returned normally.
 pub fn send_goodbye(socket: net.Conn, reason: listener.EndReason) {
   farewell = match reason {
-    :full => "The server is full. Try again later.\n"
+    :full => "{server_full}\n"
     :draining => "{shutting_down}\n"
     :idle | :too_long if listener.is_draining() => "{shutting_down}\n"
     :idle => "You've been silent for too long. Goodbye.\n"

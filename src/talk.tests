@@ -1,6 +1,5 @@
 test "a line that's read just as the seat moves is ignored" with Shared = lobby.new() {
-  ann = shared_state.change(Shared, (state, _) => state.arrive("ann")) else panic("taken")
-  bob = shared_state.change(Shared, (state, _) => state.arrive("bob")) else panic("taken")
+  (ann, bob) = (admit("ann"), admit("bob"))
   handle_line(ann, "new 2")
   handle_line(bob, "join 1")
   key = sent_to(ann).cut_text("type: back ").1?.first_bytes(12) else panic("no key")
@@ -10,6 +9,12 @@ test "a line that's read just as the seat moves is ignored" with Shared = lobby.
 
   handle_line(ann, each("pass", "leave", "leave hard", "quit", "board", "mow"))
   for session in [ann, bob, moved] { expect sent_to(session) == "" }
+}
+
+fn admit(name: Name) -> Session {
+  :admitted(session) =
+    shared_state.change(Shared, (state, _) => state.arrive(name)) else panic("the name is taken")
+  session
 }
 
 fn sent_to(session: Session) -> Text {
