@@ -610,3 +610,15 @@ test "a connection counts toward a full server until it ends, even if its seat h
   state.depart(edit tx, earlier)
   expect state.arrive("cy") is :admitted(_) and state.arrive("di") is :server_full
 }
+
+test "a computer whose rival is connected thinks before those of abandoned games" {
+  var state = Lobby {}, tx = Tx.for_test()
+  for name in ["bob", "cy", "ann"] {
+    session = state.admit(name)
+    state.open_game(edit tx, name, 2, [:easy])
+    state.act(edit tx, name, :play(:pass))
+    if name != "ann" { state.depart(edit tx, session) }
+  }
+
+  for id in [3, 1, 2] { expect state.begin_thinking().id == id }
+}
