@@ -622,3 +622,60 @@ test "a computer whose rival is connected thinks before those of abandoned games
 
   for id in [3, 1, 2] { expect state.begin_thinking().id == id }
 }
+
+test "whoever drops, returns or leaves, computers think first where someone is connected" (
+  seed: u64,
+) {
+  var rng = random.new(seed), state = Lobby {}, tx = Tx.for_test()
+  var connected = Map<Text, Int>()  // the game of each person who is seated and connected
+  var line = List<Int>(), thoughts = List<ComputerTurn>()
+  for id in 1..=6 {
+    for name in ["a{id}", "b{id}"] {
+      _ = state.admit(name)
+      connected[name] = id
+    }
+
+    state.open_game(edit tx, "a{id}", 4, [:easy, :easy])
+    state.join(edit tx, "b{id}", id)
+  }
+
+  for _ in 0..200 {
+    id = rng.between(1, 6)
+    name = "{["a", "b"][rng.below(2)]}{id}"
+    match rng.below(24) {
+      0..=3 => {
+        expected = line.find_where(waiting => connected.values().has(waiting)) else 0
+        turn = state.next_computer_turn()
+        expect turn?.id == if line.is_empty() { none } else { line.remove(expected) }
+        if turn is some(begun) { thoughts.push(begun) }
+      }
+      4..=7 if not thoughts.is_empty() => {
+        turn = thoughts.remove(rng.below(thoughts.size))
+        if state.matches.get(turn.id)?.game != turn.game { line.insert(0, turn.id) }
+        state.play_for_computer(edit tx, turn, :pass)
+      }
+      8..=11 => if state.players.get(name)?.key is some(key) {
+        _ = state.come_back(edit tx, key)
+        connected[name] = id
+      } else {
+        _ = state.arrive(name)  // A namesake is no part of the game.
+      }
+      12..=18 => if connected.swap_remove(name) is not none {
+        match rng.below(8) {
+          0 => state.leave(edit tx, name)
+          1 => state.hand_over(edit tx, name, :easy)
+          else => state.depart(edit tx, state.session_of(name))
+        }
+      }
+      else => state.time_out(edit tx, id, Clock.monotonic() + turn_time)
+    }
+
+    line.retain(waiting => state.matches.has(waiting))
+    state.matches.each((other, under_way) => {
+      mover = under_way.game.services[under_way.game.turn].name
+      if is_computer(mover) and not thoughts.any(turn => turn.id == other) {
+        line.push_unique(other)
+      }
+    })
+  }
+}
