@@ -62,8 +62,10 @@ The game's own rules, as the `rules` command gives them, are in src/rulebook.ste
   coins of a shared patch aren't paid. A total can be negative, and equal totals share the win.
 - A person's turn is passed two minutes after it begins. Three such turns in a row lose the seat.
 - A computer has no clock. It moves within a second on a quiet server. On a busy one, computers
-  think in the order in which their turns came, and one that has to think again keeps its place.
-  Thinking holds up nobody's commands, and no clock.
+  think first in games where someone who still has a seat is connected now. Within that group, and
+  within the rest, they go in the order in which their turns came, whatever drops and returns there
+  have been since. One that has to think again keeps its place. Thinking that has begun is finished,
+  and holds up nobody's commands, and no clock.
 - When the turn comes to a computer, nobody is sent the board or a `Waiting for` line. `board` and
   `back KEY` still show both.
 - Plain `leave`, `quit` and a drop before the game begins give up the seat at once, and for good.

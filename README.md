@@ -48,9 +48,9 @@ seat. A computer is paid and fined like anyone, and can win. There's no chance i
   square in reading order, the shorter rope, and across before down.
 
 A computer moves by itself, and has no clock and no key. If someone leaves while it's thinking, it
-thinks again. On a busy server, computers wait in one line. You're told of their moves as of
-anyone's, but are sent the board only when the turn comes to a person, whose two minutes start then,
-or the game ends.
+thinks again. On a busy server, computers wait in line, and those in games where someone is
+connected go first. You're told of their moves as of anyone's, but are sent the board only when the
+turn comes to a person, whose two minutes start then, or the game ends.
 
 A game goes on while it has a person, even one who is cut off, and at least one rival. When its last
 person leaves, quits or loses the seat, it ends at once with no result. So does one that's waiting.
@@ -202,8 +202,10 @@ test/many_games.py plays fifty games at once, and test/held_seats.py cuts off 10
 then one more. test/busy_computers.py times a hard computer on a quiet server, including one that's
 just been handed a service, and other people's answers while 300 hard computers play.
 test/small_server.py and test/abandoned_games.py abandon thousands of games with little memory.
-test/full_server.py fills the connections.
+test/full_server.py fills the connections, and test/abandoned_computers.py times a computer behind
+9,000 abandoned games.
 
 The scripts in slow/ take minutes, so the gate doesn't run them. After `stet build`:
 
     PROGRAM=tmp/main PORT=9000 slow/small_server_clocks.py 32M
+    PROGRAM=tmp/main PORT=9000 slow/abandoned_computers_finish.py

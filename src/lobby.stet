@@ -2,7 +2,7 @@
 // A change runs on a draft, so if it fails or panics, the state stays as it was.
 part seating, playing, returning, thinking
 
-import shared_state { KeyQueue, SharedState, Table, Tx, Visitor }
+import shared_state { SharedState, Table, Tx, Visitor }
 import tasks
 import ./capacity { Capacity }
 import ./command { Action }
@@ -11,6 +11,7 @@ import ./game { Game, Move, Service }
 import ./herd { Seat }
 import ./layout { SeatCount }
 import ./report
+import ./turn_line { TurnLine }
 
 // A player who falls further behind than this is disconnected. It holds more than a whole game.
 pub const max_outbox_size = 256 << 10
@@ -49,8 +50,7 @@ pub type Lobby {
   open_games: Table<Int, OpenGame> = Table(),
   matches: Table<Int, Match> = Table(),
   keys: Table<Text, Text> = Table(),  // the name of each key's player
-  // the games whose computers have yet to start thinking
-  computer_turns: KeyQueue<Int> = KeyQueue(),
+  computer_turns: TurnLine = TurnLine(),
   cut_off_count: Size = 0,
   last_id: Int = 0,
   last_session_id: Int = 0,
@@ -132,9 +132,10 @@ pub fn Lobby.depart(edit self, edit tx: Tx, session: Session) {
   if not @is_current(session) { return }
 
   place = @players.at(session.name).place
-  if place is :playing(_, _) and @cut_off_count < @capacity.held_seats {
+  if place is :playing(id, _) and @cut_off_count < @capacity.held_seats {
     @players.at_to_edit(session.name).session_id = none
     @cut_off_count += 1
+    @update_attendance(id)
   } else {
     @vacate(edit tx, session.name, place)
     @players.remove(session.name)

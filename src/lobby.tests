@@ -195,12 +195,12 @@ test "whatever players do, they have one place each, and leave nothing behind" (
 
   expect state.players.is_empty() and state.open_games.is_empty() and state.matches.is_empty()
   expect state.outboxes.is_empty() and state.keys.is_empty() and state.cut_off_count == elsewhere
-  expect state.computer_turns.is_empty()
+  expect state.computer_turns.games.is_empty()
 }
 
 // A game that waits for a computer is either in line or being thought about, and no other is.
 fn expect_each_computer_turn_once(state: Lobby, thoughts: [ComputerTurn]) {
-  ids = state.computer_turns.keys()
+  ids = state.computer_turns.games.keys()
     + thoughts.map(turn => turn.id).filter(id => state.matches.has(id))
   waiting = state.matches.keys_where(
     (_, under_way) => is_computer(under_way.game.services[under_way.game.turn].name)
@@ -670,6 +670,8 @@ test "whoever drops, returns or leaves, computers think first where someone is c
       else => state.time_out(edit tx, id, Clock.monotonic() + turn_time)
     }
 
+    // The clock may have taken a seat, or a game may have ended.
+    connected.retain((person, _) => state.players.at(person).place is not :hall)
     line.retain(waiting => state.matches.has(waiting))
     state.matches.each((other, under_way) => {
       mover = under_way.game.services[under_way.game.turn].name

@@ -166,6 +166,7 @@ fn Lobby.withdraw(edit self, edit tx: Tx, id: Int, seat: Seat) {
 
   @unseat(name)
   if @matches.at(id).people().is_empty() { return @end_match(id) }
+  @update_attendance(id)
   @announce(edit tx, id, "{name} has left, and taken their goats home.")
   if was_their_turn or is_over { @begin_turn(edit tx, id) }
 }

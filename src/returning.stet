@@ -49,6 +49,7 @@ pub fn Lobby.come_back(edit self, edit tx: Tx, key: Str) -> Session? {
 
   session = @open_session(name)
   @players.at_to_edit(name).session_id = session.id
+  @update_attendance(id)
   @tell(edit tx, name, "Welcome back, {name}.\n{@board(id, seat)}")
   session
 }

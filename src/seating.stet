@@ -157,6 +157,7 @@ pub fn Lobby.hand_over(edit self, edit tx: Tx, name: Str, level: Level) fails Re
   @unseat(name)
   @tell(edit tx, name, "You've left the game.")
   if @matches.at(id).people().is_empty() { return @end_match(id) }
+  @update_attendance(id)
   @announce(edit tx, id, "{name} has left, and {successor} takes over.")
 
   // If the turn is another computer's, the game is already in line or being thought about.

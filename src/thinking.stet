@@ -10,11 +10,11 @@ pub data ComputerTurn { id: Int, game: Game, level: Level }
 // Puts a game at the back of the line, if it's waiting for a computer.
 pub fn Lobby.queue_computer_turn(edit self, edit tx: Tx, id: Int) {
   if not @is_waiting_for_computer(id) { return }
-  @computer_turns.push_back(id)
+  @computer_turns.push(:back, id, @is_attended(id))
   tx.wake_all(computer_turn_came)
 }
 
-// Takes the turn that has waited longest out of the line.
+// Takes the next turn out of the line.
 pub fn Lobby.next_computer_turn(edit self) -> ComputerTurn? {
   // The computer is given its own level, and the game as it stands. Nothing else changes.
   claim if result is some(turn) {
@@ -25,7 +25,7 @@ pub fn Lobby.next_computer_turn(edit self) -> ComputerTurn? {
 
   claim identical(self, Lobby { ..old self, computer_turns: @computer_turns })
 
-  id = try @computer_turns.pop_front()
+  id = try @computer_turns.pop()
   under_way = @matches.at(id)
   level = under_way.computer_to_move() else panic("a person's turn is in the computers' line")
   ComputerTurn { id, game: under_way.game, level }
@@ -49,11 +49,21 @@ pub fn Lobby.play_for_computer(edit self, edit tx: Tx, turn: ComputerTurn, move:
 
   if not @is_waiting_for_computer(turn.id) { return }
   if @matches.at(turn.id).game != turn.game {
-    @computer_turns.push_front(turn.id)
+    @computer_turns.push(:front, turn.id, @is_attended(turn.id))
     return tx.wake_all(computer_turn_came)
   }
 
   @play(edit tx, turn.id, turn.game.turn, move) catch _ { panic("a computer's move was refused") }
+}
+
+// Call this whenever one of a game's people drops, comes back or gives up their seat.
+fn Lobby.update_attendance(edit self, id: Int) {
+  @computer_turns.set_attended(id, @is_attended(id))
+}
+
+fn Lobby.is_attended(self, id: Int) -> Bool {
+  under_way = @matches.at(id)
+  under_way.people().any(seat => not @is_cut_off(under_way.game.services[seat].name))
 }
 
 fn Lobby.is_waiting_for_computer(self, id: Int) -> Bool {
