@@ -1078,3 +1078,29 @@ test "nobody takes a seat during a shutdown, by opening, joining or coming back"
     for name in ["ann", "bob", "cy"] { expect receive(name) == shutting_down }
   })
 }
+
+const ann_won_unopposed = """
+  The game is over.
+    ann: 0 for grass + 0 for patches - 0 in fines = 0
+  ann wins!
+  What's your name?
+
+  """
+
+test "someone who won while cut off can see that for an hour, and it gives them no seat or name"
+    with scenarios {
+  with_server(() => {
+    keys = start_game_for_keys(["ann", "bob"])
+    close("ann")
+    wait(1s)
+    _ = send("bob", "leave\n")
+    arrive("ann")
+    _ = send("ann", "new 2\n")
+    wait(59m)
+    expect come_back("new", keys[0]) == ann_won_unopposed
+    expect send("new", "ann\n") == "No: that name is taken. What's your name?\n"
+    expect send("ann", "games\n") == "Game 2 has ann, and needs 1 more.\n"
+    wait(2m)
+    expect come_back("later", keys[0]) == no_seat
+  })
+}
