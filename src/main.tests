@@ -673,7 +673,7 @@ test "a leader who is cut off on the last turn still wins" with scenarios {
     news = receive("ann")
     expect news.starts_with("bob ran out of time.\nbob passes.\n  Alfie ")
     expect news.ends_with("\nbob wins!\nTo play again, type games or new 2.\n")
-    expect come_back("new", keys[1]) == no_seat
+    expect come_back("new", keys[1]) == result_in(news) + "What's your name?\n"
     expect send("new", "bob\n").starts_with("Hello, bob.")
   })
 }
@@ -1102,5 +1102,67 @@ test "someone who won while cut off can see that for an hour, and it gives them 
     expect send("ann", "games\n") == "Game 2 has ann, and needs 1 more.\n"
     wait(2m)
     expect come_back("later", keys[0]) == no_seat
+  })
+}
+
+type Ending = rival_leaves | rival_quits | last_move | last_turn_missed | last_move_by_computer
+
+test "however a game ends, a key shows its result just if its player was cut off then"
+    with scenarios {
+  set_time_limit(120s)
+  ending = each(Ending.all)
+  has_returned = each(false, true)
+  with_server(() => {
+    keys = start_game_for_keys(["ann", "bob"])
+    is_played_out = ending is not :rival_leaves | :rival_quits
+    if is_played_out { pass_until_the_last_turn() }
+    close("ann")
+    wait(1s)
+    if has_returned { _ = come_back("ann", keys[0]) }
+    if ending is :last_turn_missed { wait(121s) }
+    heard = send("bob", match ending {
+      :rival_leaves => "leave\n"
+      :rival_quits => "quit\n"
+      :last_move => "pass\n"
+      :last_turn_missed => ""
+      :last_move_by_computer => "leave easy\n"
+    })
+
+    wait(1s)
+    expect come_back("new", keys[1]) == no_seat
+    shown = come_back("new", keys[0])
+    expect come_back("new", keys[0]) == shown
+    if has_returned {
+      expect shown == no_seat and receive("ann").contains("The game is over.")
+      return
+    }
+
+    match ending {
+      :rival_leaves | :rival_quits => expect shown == ann_won_unopposed
+      :last_move | :last_turn_missed => expect shown == result_in(heard) + "What's your name?\n"
+      :last_move_by_computer => {
+        expect shown.starts_with("The game is over.\n") and shown.lines().size == 5
+        expect shown.contains("\n  ann: ") and shown.contains("\n  easy-1: ")
+      }
+    }
+
+    expect send("new", "ann\n").starts_with("Hello, ann.")
+  })
+}
+
+// The lines from the one that says the game is over to the one that names the winners.
+fn result_in(heard: Str) -> Text {
+  rest = heard.cut_text("The game is over.\n").1 else panic("the game isn't over")
+  "The game is over.\n" + rest.cut_text("To play again").0
+}
+
+test "of two who are cut off, only the one who outlasts the other is shown a result"
+    with scenarios {
+  with_server(() => {
+    keys = start_game_for_keys(["ann", "bob"])
+    for name in ["ann", "bob"] { close(name) }
+    for _ in 0..5 { wait(121s) }
+    expect come_back("new", keys[0]) == no_seat
+    expect come_back("new", keys[1]).ends_with("\nbob wins!\nWhat's your name?\n")
   })
 }
