@@ -31,6 +31,7 @@ None.
     turn it is.
 19. Only I can hand over my service, and afterwards I have no say in it.
 20. However many games others abandon, mine goes on, with its clock and its computers.
+21. A finished game's key shows only that game's result, and gives no seat or name.
 
 ## Other rules
 The game's own rules, as the `rules` command gives them, are in src/rulebook.stet. Besides those:
@@ -86,6 +87,8 @@ The game's own rules, as the `rules` command gives them, are in src/rulebook.ste
 - Rivals get no message at a drop or a return, but are shown `Waiting for ann, who is cut off.`
 - Each person in each game has a new key of 12 lower-case letters and digits, which only they are
   told. It works any number of times, until the seat is given up or lost or the game ends.
+- A result is kept for each player who was cut off at the end, so one game's may count more than
+  once toward the limit. Its hour runs from the game's end, and asking doesn't extend it.
 - `back KEY` works only at the name prompt, where `back` by itself is a name. It shows the board,
   and missed news isn't replayed.
 - If the old connection is still open, it's sent what was waiting for it, told that the seat has

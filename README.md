@@ -81,6 +81,10 @@ The clock doesn't stop: a turn is passed after two minutes, and the third in a r
 You can win while you're cut off. The key works until you leave, quit or lose the seat, or the game
 ends.
 
+If the game ends with a result while you're cut off, then for an hour your key shows you that
+result, win or lose, as often as you ask. You're still at the name prompt, and your old name is
+free.
+
 ## Limits
 They depend on the server's memory limit, which is `STET_MEMORY`, as in `STET_MEMORY=256M`, or else
 the container's or the machine's. Below 32M it refuses to start, says why, and exits with 2.
@@ -88,6 +92,9 @@ the container's or the machine's. Below 32M it refuses to start, says why, and e
 **Held seats.** With 256M or more, the server holds seats for up to 10,000 players at once. With
 less it holds fewer in proportion, so 1,875 at 48M and 1,250 at 32M. Beyond that, a drop gives up
 the seat. Held seats are first come, first served, so one client can use them all.
+
+**Results.** It keeps as many results for players who were cut off as it can hold seats, and beyond
+that forgets the oldest. They use up no held seats.
 
 **Connections.** There's room for one for each megabyte, up to about three quarters of the limit on
 open files. A tenth of them, rounded up, are kept for coming back, so 26 of the 256 at 256M. While
@@ -150,9 +157,11 @@ and that `games` doesn't give up your seat.
 - **Drops.** While fewer players are counted as cut off than the limit on held seats, a drop from a
   game that has begun leaves you your name, seat and key. It changes no game, clock or count of
   missed turns (src/lobby.stet). That limit follows from the memory as above (src/capacity.stet).
-- **Coming back.** A key is accepted exactly when it's in the server's records, and gives the new
-  connection its owner's seat. That changes no other player, and no game, key, clock or count of
-  missed turns (src/returning.stet).
+- **Coming back.** Taking up a seat succeeds exactly when the key is in the server's records of
+  seats, and gives the new connection its owner's. That changes no other player, and no game, key,
+  clock or count of missed turns (src/returning.stet).
+- **Missed results.** A key finds only the result that was filed under it, and for no more than an
+  hour (src/results.stet).
 - **A full server.** A free name is turned away exactly when the connections that are counted as
   having names leave no more than the kept tenth (src/lobby.stet, src/capacity.stet).
 - **A shutdown.** The server plays a move or makes a service leave, for a person, a clock or a
@@ -187,6 +196,8 @@ and that `games` doesn't give up your seat.
   seat ends, and that no more seats are held than the limit. Keys are 62 bits from the system's
   random source. Their form and spread are tested, and wrong guesses aren't limited.
 - That the server reads its limits on memory and connections, and that abandoned games fit in them.
+- Whose results are filed and which are forgotten, and that a finished game's key gives no seat or
+  name.
 - Adding and naming computers, what is sent around their turns, and that a game goes on while it has
   a person and a rival.
 - The name of a computer that takes over, who is told of it, and that it plays the turn if that was

@@ -11,6 +11,7 @@ import ./game { Game, Move, Service }
 import ./herd { Seat }
 import ./layout { SeatCount }
 import ./report
+import ./results { Results }
 import ./turn_line { TurnLine }
 
 // A player who falls further behind than this is disconnected. It holds more than a whole game.
@@ -50,6 +51,7 @@ pub type Lobby {
   open_games: Table<Int, OpenGame> = Table(),
   matches: Table<Int, Match> = Table(),
   keys: Table<Text, Text> = Table(),  // the name of each key's player
+  results: Results = Results(),
   computer_turns: TurnLine = TurnLine(),
   cut_off_count: Size = 0,
   last_id: Int = 0,
@@ -62,6 +64,7 @@ fn Lobby.visit_tables(edit self, edit visitor: Visitor) {
   @open_games.visit(edit visitor)
   @matches.visit(edit visitor)
   @keys.visit(edit visitor)
+  @results.visit(edit visitor)
   @computer_turns.visit(edit visitor)
 }
 

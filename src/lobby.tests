@@ -236,7 +236,10 @@ fn expect_places_to_agree(state: Lobby) {
   expect state.keys.size() == state.players.count((_, player) => player.key is not none)
   state.players.each((name, player) => {
     expect (player.key is not none) == (player.place is :playing(_, _))
-    if player.key is some(key) { expect state.keys.at(key) == name }
+    if player.key is some(key) {
+      expect state.keys.at(key) == name and not state.results.has(key)
+    }
+
     expect player.session_id is not none or player.place is :playing(_, _)
   })
 }
@@ -680,4 +683,56 @@ test "whoever drops, returns or leaves, computers think first where someone is c
       }
     })
   }
+}
+
+test "someone who loses while cut off is shown that, for just an hour" {
+  var state = lobby_with_example_game(["ann", "bob"]), tx = Tx.for_test()
+  keys = ["ann", "bob"].map(name => state.key_of(name))
+  state.move("ann", :pass)
+  state.move("bob", :rope(:clover, 4))
+  state.pass_rounds(22)
+  state.move("ann", :pass)
+  state.depart(edit tx, state.session_of("ann"))
+  state.move("bob", :pass)
+
+  now = Clock.monotonic()
+  expect state.missed_result(keys[0], now + each(0s, 1h - 1ms)) == """
+    The game is over.
+      bob: 105 for grass + 144 for patches - 0 in fines = 249
+      ann: 99 for grass + 144 for patches - 0 in fines = 243
+    bob wins!
+    """
+  expect state.missed_result(keys[0], now + 1h) is none
+  expect state.missed_result(keys[1], now) is none
+  expect state.come_back(edit tx, keys[0]) is none and state.arrive("ann") is :admitted(_)
+}
+
+test "as many results are kept as seats can be held, and they use up no seats" {
+  var state = Lobby { capacity: Capacity { held_seats: 3 } }, tx = Tx.for_test()
+  var keys = List<Text>()
+  _ = state.admit("bob")
+  for id in 1..=6 {
+    session = state.admit("p{id}")
+    state.open_game(edit tx, session.name, 2)
+    state.join(edit tx, "bob", id)
+    keys.push(state.key_of(session.name))
+    state.depart(edit tx, session)
+    state.leave(edit tx, "bob")
+
+    for i, key in keys {
+      shown = state.missed_result(key, Clock.monotonic())
+      expect shown?.ends_with("\np{i + 1} wins!") == if i < id - 3 { none } else { true }
+    }
+  }
+}
+
+test "each person who is cut off at the end is shown the result, but not one who had left" {
+  var state = lobby_with_game(["ann", "bob", "cy", "di"]), tx = Tx.for_test()
+  keys = ["ann", "bob", "cy", "di"].map(name => state.key_of(name))
+  state.leave(edit tx, "di")
+  for turn in 0..35 { state.move(["ann", "bob", "cy"][turn % 3], :pass) }
+  for name in ["ann", "bob", "di"] { state.depart(edit tx, state.session_of(name)) }
+  state.move("cy", :pass)
+  expect keys.map(key => state.missed_result(key, Clock.monotonic()) is not none)
+    == [true, true, false, false]
 }

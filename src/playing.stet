@@ -174,6 +174,11 @@ fn Lobby.withdraw(edit self, edit tx: Tx, id: Int, seat: Seat) {
 // A computer's turn just joins the line. Otherwise this starts the clock and shows everyone the
 // board, and if the game is over, that ends it.
 fn Lobby.begin_turn(edit self, edit tx: Tx, id: Int) {
+  // A game that goes on is left as it was, with the same people.
+  claim if @matches.get(id) is some(now) {
+    (old @matches).get(id) is some(was) and now.game == was.game and now.levels == was.levels
+  }
+
   if @is_waiting_for_computer(id) { return @queue_computer_turn(edit tx, id) }
 
   @matches.at_to_edit(id).deadline = Clock.monotonic() + turn_time
@@ -186,6 +191,7 @@ fn Lobby.begin_turn(edit self, edit tx: Tx, id: Int) {
     @tell(edit tx, name, "{picture}\n{report.status(game, seat, is_mover_cut_off)}")
     if game.is_over() {
       @tell(edit tx, name, "To play again, type games or new 2.")
+      if @is_cut_off(name) { @keep_result(name, game) }
       @unseat(name)
     }
   }

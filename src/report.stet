@@ -14,7 +14,7 @@ pub fn board(game: Game, viewer: Seat, is_mover_cut_off: Bool = false) -> Text {
 }
 
 pub fn status(game: Game, viewer: Seat, is_mover_cut_off: Bool = false) -> Text {
-  if game.is_over() { ending(game) } else { prompt(game, viewer, is_mover_cut_off) }
+  if game.is_over() { "\n{ending(game)}" } else { prompt(game, viewer, is_mover_cut_off) }
 }
 
 // How things would stand after a move, before the goats eat.
@@ -72,8 +72,8 @@ fn prompt(game: Game, viewer: Seat, is_mover_cut_off: Bool) -> Text {
   "{round} Your turn: stake, rope, fence or pass."
 }
 
-fn ending(game: Game) -> Text {
-  var lines: List<Text> = ["", "The game is over."]
+pub fn ending(game: Game) -> Text {
+  var lines: List<Text> = ["The game is over."]
   for seat in game.seats().sorted_by(seat => -game.garden.accounts[seat].total()) {
     account = game.garden.accounts[seat]
     sum = "{account.grass} for grass + {account.patches} for patches - {account.fines} in fines"

@@ -1,4 +1,5 @@
-// The keys that let players take up their seats again on a new connection.
+// The keys that let players take up their seats again on a new connection, or see a result that
+// they missed.
 part of lobby
 
 import clock
@@ -10,7 +11,7 @@ const key_radix = 36  // the digits and the lower-case letters
 fn Lobby.issue_key(edit self, name: Str) -> Text {
   loop {
     key = clock.random_id(key_radix.pow(key_size)).to_radix(key_radix, key_size)
-    if @keys.has(key) { continue }
+    if @keys.has(key) or @results.has(key) { continue }
     @keys.put(key, name)
     @players.at_to_edit(name).key = key
     return key
@@ -53,6 +54,14 @@ pub fn Lobby.come_back(edit self, edit tx: Tx, key: Str) -> Session? {
   @tell(edit tx, name, "Welcome back, {name}.\n{@board(id, seat)}")
   session
 }
+
+fn Lobby.keep_result(edit self, name: Str, game: Game) {
+  key = @players.at(name).key else panic("a seat has no key")
+  @results.keep(key, report.ending(game), Clock.monotonic(), @capacity.held_seats)
+}
+
+// Returns none unless the key's game ended lately, while its player was cut off.
+pub fn Lobby.missed_result(self, key: Str, now: MonotonicTime) -> Text? { @results.find(key, now) }
 
 // Takes a player out of a game that has begun, which ends their key. If they're cut off, it frees
 // their name too.

@@ -33,7 +33,8 @@ pub const text: Text = """
   When a game begins you're given a key. Keep it to yourself. If you're cut off,
   connect again and type back and the key in place of your name. Your seat is
   held and your goats go on eating, but the clock still runs, and missing {lobby.max_missed_turns}
-  turns in a row loses the seat. Typing leave or quit gives it up at once.
+  turns in a row loses the seat. Typing leave or quit gives it up at once. If
+  the game ends while you're cut off, your key shows the result for an hour.
 
   Computers can take seats. Name them as you open a game, as in new 3 easy hard,
   or if you've waited there longest, type add easy or add hard. They're paid and

@@ -122,6 +122,12 @@ fn greet(edit connection: listener.Connection) -> Presence? {
     connection.mark_idle()
     line = connection.read_line(max_line_size).trim().lower_ascii().utf8_lossy()
     if command.parse_back(line) is some(key) {
+      now = Clock.monotonic()
+      if shared_state.read(Shared, state => state.missed_result(key, now)) is some(ending) {
+        connection.send("{ending}\nWhat's your name?\n")
+        continue
+      }
+
       if listener.is_draining() { fail listener.EndReason.draining }
       session = shared_state.change(Shared, (state, tx) => state.come_back(edit tx, key)) else {
         connection.send("No: no seat is held for that key. What's your name?\n")
