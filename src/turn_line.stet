@@ -1,12 +1,16 @@
 // The games whose computers have yet to start thinking, by id. Those that are *attended*, by
 // someone who's connected, go first. A game keeps its place in the one line however often that
 // changes.
-import shared_state { KeyQueue, Table, Visitor }
+import shared_state { KeyQueue, PriorityQueue, Table, Visitor }
+
+// Ranks rise from the front of the line to the back, and none is used twice.
+data Place { rank: Int, is_attended: Bool = false }
 
 pub type TurnLine {
   pub readonly games: KeyQueue<Int> = KeyQueue(),
-  ranks: Table<Int, Int> = Table(),     // These rise from the front of the line to the back.
-  attended: Table<Int, Int> = Table(),  // the ranks of just the attended games
+  places: Table<Int, Place> = Table(),
+  // The rank and id of each attended game. One that no longer is stays here, and is skipped.
+  attended: PriorityQueue<(Int, Int)> = PriorityQueue(),
   push_count: Int = 0,
 }
 
@@ -14,7 +18,7 @@ pub fn TurnLine.new() -> TurnLine { TurnLine {} }
 
 pub fn TurnLine.visit(edit self, edit visitor: Visitor) {
   @games.visit(edit visitor)
-  @ranks.visit(edit visitor)
+  @places.visit(edit visitor)
   @attended.visit(edit visitor)
 }
 
@@ -25,32 +29,41 @@ pub fn TurnLine.push(edit self, end: End, id: Int, is_attended: Bool) {
   if @games.has(id) { return }
   if end is :front { @games.push_front(id) } else { @games.push_back(id) }
   @push_count += 1
-  @ranks.put(id, if end is :front { -@push_count } else { @push_count })
+  @places.put(id, Place { rank: if end is :front { -@push_count } else { @push_count } })
   @set_attended(id, is_attended)
 }
 
 // Does nothing for a game that isn't in line.
 pub fn TurnLine.set_attended(edit self, id: Int, is_attended: Bool) {
-  rank = @ranks.get(id) else return
-  if is_attended { @attended.put(id, rank) } else { @attended.remove(id) }
+  edit place = @places.get_to_edit(id) else return
+  if is_attended and not place.is_attended { @attended.push((place.rank, id)) }
+  place.is_attended = is_attended
+
+  // Otherwise a player could fill the memory by dropping and coming back over and over.
+  if @attended.size() > 2 * @places.size() { @rebuild_attended() }
 }
 
-// Only the attended games are searched, so abandoned ones don't slow this down.
-pub fn TurnLine.pop(edit self) -> Int? {
-  var first = try @games.first(), lowest_rank = Int.max_value()
-  @attended.each((id, rank) => {
-    if rank < lowest_rank {
-      first = id
-      lowest_rank = rank
-    }
-  })
+fn TurnLine.rebuild_attended(edit self) {
+  @attended = PriorityQueue()
+  for id in @places.keys_where((_, place) => place.is_attended) {
+    @attended.push((@places.at(id).rank, id))
+  }
+}
 
-  @remove(first)
-  first
+pub fn TurnLine.pop(edit self) -> Int? {
+  id = try (@pop_attended() else @games.first())
+  @remove(id)
+  id
+}
+
+fn TurnLine.pop_attended(edit self) -> Int? {
+  loop {
+    (rank, id) = try @attended.pop()
+    if @places.get(id) == Place { rank, is_attended: true } { return id }
+  }
 }
 
 pub fn TurnLine.remove(edit self, id: Int) {
   @games.remove(id)
-  @ranks.remove(id)
-  @attended.remove(id)
+  @places.remove(id)
 }
