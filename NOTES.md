@@ -42,7 +42,8 @@ The game's own rules, as the `rules` command gives them, are in src/rulebook.ste
   two squares, not between them.
 - Nothing outlasts the server: there are no accounts, and a restart ends the games.
 - A name is 1 to 12 ASCII letters or digits, and is shown in lower case. It's held while its player
-  is connected or cut off. Commands and keys ignore case, and a blank line is ignored.
+  is connected or cut off. Commands and keys ignore case. A blank line is a bad name at the name
+  prompt, and is ignored after it.
 - Anyone may join any open game. Seats go in the order of joining, and seat 1 moves first. Those
   who are waiting hear nothing until the game begins. `games` lists the 20 newest, newest first.
 - Only the person who has waited longest in a game may add a computer, and only they are answered.
@@ -86,7 +87,7 @@ The game's own rules, as the `rules` command gives them, are in src/rulebook.ste
 - Computers never count toward the limit on held seats, which README.md gives.
 - Rivals get no message at a drop or a return, but are shown `Waiting for ann, who is cut off.`
 - Each person in each game has a new key of 12 lower-case letters and digits, which only they are
-  told. It works any number of times, until the seat is given up or lost or the game ends.
+  told. It gives the seat any number of times, until that's given up or lost or the game ends.
 - A result is kept for each player who was cut off at the end, so one game's may count more than
   once toward the limit. Its hour runs from the game's end, and asking doesn't extend it.
 - `back KEY` works only at the name prompt, where `back` by itself is a name. It shows the board,
@@ -94,8 +95,9 @@ The game's own rules, as the `rules` command gives them, are in src/rulebook.ste
 - If the old connection is still open, it's sent what was waiting for it, told that the seat has
   moved, and ended. Nothing that it sends afterwards has any effect, and nor does its ending.
 - Once a shutdown has begun, no line, drop, clock or computer changes a game. Those still in one,
-  waiting or begun, are told only that it's shutting down, and so is anyone who types `new`, `join`
-  or `back KEY`. Someone who leaves or quits still gets their own answer, but no rival hears of it.
+  waiting or begun, are told only that it's shutting down, and so is anyone who asks for a seat by
+  `new`, `join` or a key. Someone who leaves or quits still gets their own answer, but no rival
+  hears of it.
 - A connection ends at a line of over 256 bytes, after a minute of not reading, or once 256 KB is
   waiting to be sent to it. It also ends after a minute of silence at the name prompt or an hour
   later on, but never for silence while its player is in a game that has begun.

@@ -78,8 +78,8 @@ that you missed. It also works while the old connection is still open, and ends 
 has the key can do this, so keep it to yourself.
 
 The clock doesn't stop: a turn is passed after two minutes, and the third in a row loses the seat.
-You can win while you're cut off. The key works until you leave, quit or lose the seat, or the game
-ends.
+You can win while you're cut off. The key gives you the seat until you leave, quit or lose it, or
+the game ends.
 
 If the game ends with a result while you're cut off, then for an hour your key shows you that
 result, win or lose, as often as you ask. You're still at the name prompt, and your old name is
@@ -133,7 +133,7 @@ These are proved of the game's rules. Most are claims in src/game.stet.
 These are proved of the server. They go by its own records of who sits where, which seats are
 computers', whose key is whose, and the clocks. Setting up those records is only tested. So is the
 step from what you type to what the server sets out to do: that `pass` asks for a pass, for example,
-and that `games` doesn't give up your seat.
+and that `games` doesn't give up your seat. In a shutdown, it attempts no handover or return.
 
 - **Your moves.** A move that you ask for is played only from your seat, in your game. The server
   passes for you only once your time is up. The news of a move is written from its own meals and
