@@ -1,6 +1,7 @@
 import random
-import ./game { Direction, example_game, game_with, square }
+import ./game { Direction, example_game, game_with }
 import ./layout { SeatCount }
+import ./squares { square }
 
 // Returns the first moves of a computer whose one rival always passes.
 fn opening(level: Level) -> List<Move> {

@@ -1,9 +1,8 @@
 import ./lawn { Cover, Covers }
 import ./report
+import ./squares { square }
 
 const names: List<Text> = ["ann", "bob", "cy", "di"]
-
-pub fn square(name: Str) -> Square { grid.parse(name) else panic("not a square") }
 
 fn pass(edit game: Game) { _ = game.play(game.turn, :pass) }
 

@@ -1,4 +1,4 @@
-fn square(name: Str) -> Square { grid.parse(name) else panic("not a square") }
+import ./squares { square }
 
 fn garden_with(changes: [(Str, Cover)], elsewhere: Cover) -> Garden {
   var covers: Covers = [elsewhere; grid.square_count]

@@ -1,5 +1,6 @@
 import random
-import ./game { example_game, square }
+import ./game { example_game }
+import ./squares { square }
 
 fn Lobby.admit(edit self, name: Name) -> Session {
   :admitted(session) = @arrive(name) else panic("the name is taken")

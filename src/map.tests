@@ -1,7 +1,6 @@
 import ./layout
+import ./squares { square }
 import ./yard
-
-fn square(name: Str) -> Square { grid.parse(name) else panic("not a square") }
 
 // Alfie's rope bends under a fence and reaches a bed, and Clover's reach overlaps it.
 fn sample() -> Garden {

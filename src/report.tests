@@ -1,8 +1,7 @@
 import ./lawn
+import ./squares { square }
 
 const names: List<Text> = ["ann", "twelveletter", "cy", "di"]
-
-fn square(name: Str) -> grid.Square { grid.parse(name) else panic("not a square") }
 
 test "a turn is told as its move, its meals and its payouts" {
   outcome = Outcome {

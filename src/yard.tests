@@ -1,4 +1,4 @@
-fn square(name: Str) -> Square { grid.parse(name) else panic("not a square") }
+import ./squares { square }
 
 // Alfie is staked at c3 on a rope of 4, and has walked to g3. Clover is at j10, by a shed at k10.
 fn sample() -> Yard {
