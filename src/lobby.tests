@@ -3,20 +3,133 @@ import ./game { example_game }
 import ./squares { square }
 
 fn Lobby.admit(edit self, name: Name) -> Session {
-  :admitted(session) = @arrive(name) else panic("the name is taken")
+  arrival = @arrive(name)
+  :admitted(session) = arrival else panic("{name} wasn't admitted: {arrival}")
   session
+}
+
+// Opens a game, and fills its seats in this order. Each is a newcomer's name, or a computer's
+// level. The computers that come straight after the opener are named as it's opened, and others are
+// added.
+fn Lobby.seat_players(edit self, seats: [Str], free_seats: Int = 0) {
+  var tx = Tx.for_test(), first_computers = List<Level>()
+  for seat in seats[1..] { first_computers.push(Level.from_name(seat) else break) }
+  opener = @admit(seats[0]).name
+  @open_game(edit tx, opener, seats.size + free_seats, first_computers)
+  for seat in seats[1 + first_computers.size..] {
+    match Level.from_name(seat) {
+      some(level) => @add_computer(edit tx, opener, level)
+      none => @join(edit tx, @admit(seat).name, @last_id)
+    }
+  }
+}
+
+fn lobby_with_game(seats: [Str]) -> Lobby {
+  var state = Lobby {}
+  state.seat_players(seats)
+  state
+}
+
+// Like lobby_with_game, but in the garden of the examples, and with nothing left to read.
+fn lobby_with_example_game(seats: [Str]) -> Lobby {
+  var state = lobby_with_game(seats)
+  names = state.matches.at(1).game.services.map(service => service.name)
+  state.matches.at_to_edit(1).game = example_game(names)
+  for name in state.players.keys() { _ = state.sent_to(name) }
+  state
 }
 
 fn Lobby.session_of(self, name: Str) -> Session {
   Session { id: @players.at(name).session_id else panic("cut off"), name }
 }
 
-fn lobby_with_game(names: [Str]) -> Lobby {
-  var state = Lobby {}, tx = Tx.for_test()
-  for name in names { _ = state.admit(name) }
-  state.open_game(edit tx, names[0], names.size)
-  for name in names[1..] { state.join(edit tx, name, 1) }
-  state
+fn Lobby.key_of(self, name: Str) -> Text { copy @players.at(name).key else panic("no key") }
+
+fn Lobby.sent_to(edit self, name: Str) -> Text { @take_outbox(@session_of(name)).text }
+
+fn Lobby.begin_thinking(edit self) -> ComputerTurn { @next_computer_turn() else panic("no turn") }
+
+fn Lobby.finish_thinking(edit self, turn: ComputerTurn) {
+  var tx = Tx.for_test()
+  @play_for_computer(edit tx, turn, computer.choose(turn.game, turn.level))
+}
+
+fn Lobby.play_computer_turns(edit self) {
+  while @next_computer_turn() is some(turn) { @finish_thinking(turn) }
+}
+
+// Plays a person's move, and then the computers' that follow.
+fn Lobby.move(edit self, name: Str, move: Move) {
+  var tx = Tx.for_test()
+  @act(edit tx, name, :play(move))
+  @play_computer_turns()
+}
+
+// Ann and bob pass for some rounds, and read what they're sent.
+fn Lobby.pass_rounds(edit self, count: Int) {
+  for _ in 0..count {
+    for name in ["ann", "bob"] { @move(name, :pass) }
+  }
+
+  for name in ["ann", "bob"] { _ = @sent_to(name) }
+}
+
+// The one person passes until the game is over. Returns what they're sent in each round.
+fn Lobby.pass_to_the_end(edit self, name: Str = "ann") -> List<Text> {
+  var rounds = List<Text>()
+  while @matches.has(1) {
+    @move(name, :pass)
+    rounds.push(@sent_to(name))
+  }
+
+  expect rounds.all(text => text.count("Coins Panels") == 1 and not text.contains("Waiting for"))
+  rounds
+}
+
+fn is_computer(name: Str) -> Bool { name.has('-') }
+
+// A game that waits for a computer is either in line or being thought about, and no other is.
+fn expect_each_computer_turn_once(state: Lobby, thoughts: [ComputerTurn]) {
+  ids = state.computer_turns.games.keys()
+    + thoughts.map(turn => turn.id).filter(id => state.matches.has(id))
+  waiting = state.matches.keys_where(
+    (_, under_way) => is_computer(under_way.game.services[under_way.game.turn].name)
+  )
+  expect ids.sorted() == waiting.sorted()
+}
+
+fn expect_places_to_agree(state: Lobby) {
+  var places = List<(Text, Place)>()
+  state.open_games.each((id, open) => {
+    people = open.entrants.filter(entrant => not is_computer(entrant.name))
+    expect not people.is_empty()
+    for person in people { places.push((person.name, :waiting(id))) }
+  })
+
+  for id in state.matches.keys() {
+    game = state.matches.at(id).game
+    people = game.seats().filter(seat => not is_computer(game.services[seat].name))
+    expect not game.is_over() and not people.is_empty()
+    for seat in people { places.push((game.services[seat].name, :playing(id, seat))) }
+
+    // A game's computers are numbered from 1, with no gap or repeat.
+    numbers = game.services.filter_map(service => service.name.cut('-').1?.to_int())
+    expect numbers.sorted() == List.filled_by(numbers.size, i => i + 1)
+  }
+
+  for (name, place) in places { expect state.players.at(name).place == place }
+  expect places.size == state.players.count((_, player) => player.place is not :hall)
+
+  // Just those who are playing have keys, and only they can be cut off.
+  expect state.keys.size() == state.players.count((_, player) => player.key is not none)
+  state.players.each((name, player) => {
+    expect (player.key is not none) == (player.place is :playing(_, _))
+    if player.key is some(key) {
+      expect state.keys.at(key) == name and not state.results.has(key)
+    }
+
+    expect player.session_id is not none or player.place is :playing(_, _)
+  })
 }
 
 test "a cleanup that's repeated leaves a namesake alone" {
@@ -27,8 +140,6 @@ test "a cleanup that's repeated leaves a namesake alone" {
   state.depart(edit tx, first)
   expect state.is_current(second) and not state.is_current(first)
 }
-
-fn Lobby.key_of(self, name: Str) -> Text { copy @players.at(name).key else panic("no key") }
 
 test "every place in a key takes every letter and digit" {
   var state = Lobby {}
@@ -87,12 +198,9 @@ test "a game that ends just before the referee gets to it is left alone" {
 }
 
 test "a long list of games is cut short" {
-  var state = Lobby {}, tx = Tx.for_test()
+  var state = Lobby {}
   count = each(20, 21, 25)
-  for i in 1..=count {
-    _ = state.admit("p{i}")
-    state.open_game(edit tx, "p{i}", 2)
-  }
+  for i in 1..=count { state.seat_players(["p{i}"], free_seats: 1) }
 
   listed = List.filled_by(20, i => "Game {count - i} has p{count - i}, and needs 1 more.")
   rest = if count == 20 { "" } else { "\nAnd {count - 20} more." }
@@ -101,10 +209,7 @@ test "a long list of games is cut short" {
 
 test "the newest games are listed first, whichever have gone" {
   var state = Lobby {}, tx = Tx.for_test()
-  for name in ["ann", "bob", "cy"] {
-    _ = state.admit(name)
-    state.open_game(edit tx, name, 2)
-  }
+  for name in ["ann", "bob", "cy"] { state.seat_players([name], free_seats: 1) }
 
   state.leave(edit tx, "ann")
   expect state.list_games() == "Game 3 has cy, and needs 1 more.\nGame 2 has bob, and needs 1 more."
@@ -199,101 +304,8 @@ test "whatever players do, they have one place each, and leave nothing behind" (
   expect state.computer_turns.games.is_empty()
 }
 
-// A game that waits for a computer is either in line or being thought about, and no other is.
-fn expect_each_computer_turn_once(state: Lobby, thoughts: [ComputerTurn]) {
-  ids = state.computer_turns.games.keys()
-    + thoughts.map(turn => turn.id).filter(id => state.matches.has(id))
-  waiting = state.matches.keys_where(
-    (_, under_way) => is_computer(under_way.game.services[under_way.game.turn].name)
-  )
-  expect ids.sorted() == waiting.sorted()
-}
-
-fn is_computer(name: Str) -> Bool { name.has('-') }
-
-fn expect_places_to_agree(state: Lobby) {
-  var places = List<(Text, Place)>()
-  state.open_games.each((id, open) => {
-    people = open.entrants.filter(entrant => not is_computer(entrant.name))
-    expect not people.is_empty()
-    for person in people { places.push((person.name, :waiting(id))) }
-  })
-
-  for id in state.matches.keys() {
-    game = state.matches.at(id).game
-    people = game.seats().filter(seat => not is_computer(game.services[seat].name))
-    expect not game.is_over() and not people.is_empty()
-    for seat in people { places.push((game.services[seat].name, :playing(id, seat))) }
-
-    // A game's computers are numbered from 1, with no gap or repeat.
-    numbers = game.services.filter_map(service => service.name.cut('-').1?.to_int())
-    expect numbers.sorted() == List.filled_by(numbers.size, i => i + 1)
-  }
-
-  for (name, place) in places { expect state.players.at(name).place == place }
-  expect places.size == state.players.count((_, player) => player.place is not :hall)
-
-  // Just those who are playing have keys, and only they can be cut off.
-  expect state.keys.size() == state.players.count((_, player) => player.key is not none)
-  state.players.each((name, player) => {
-    expect (player.key is not none) == (player.place is :playing(_, _))
-    if player.key is some(key) {
-      expect state.keys.at(key) == name and not state.results.has(key)
-    }
-
-    expect player.session_id is not none or player.place is :playing(_, _)
-  })
-}
-
-// Moves game 1, which has just begun, to the garden of the examples, and clears the outboxes.
-fn Lobby.use_example_garden(edit self) {
-  names = @matches.at(1).game.services.map(service => service.name)
-  @matches.at_to_edit(1).game = example_game(names)
-  for name in @players.keys() { _ = @sent_to(name) }
-}
-
-fn Lobby.sent_to(edit self, name: Str) -> Text { @take_outbox(@session_of(name)).text }
-
-fn lobby_with_computers(levels: [Level]) -> Lobby {
-  var state = Lobby {}, tx = Tx.for_test()
-  _ = state.admit("ann")
-  state.open_game(edit tx, "ann", levels.size + 1, levels)
-  state.use_example_garden()
-  state
-}
-
-fn Lobby.finish_thinking(edit self, turn: ComputerTurn) {
-  var tx = Tx.for_test()
-  @play_for_computer(edit tx, turn, computer.choose(turn.game, turn.level))
-}
-
-fn Lobby.begin_thinking(edit self) -> ComputerTurn { @next_computer_turn() else panic("no turn") }
-
-// Plays a person's move, and then the computers' that follow.
-fn Lobby.move(edit self, name: Str, move: Move) {
-  var tx = Tx.for_test()
-  @act(edit tx, name, :play(move))
-  @play_computer_turns()
-}
-
-fn Lobby.play_computer_turns(edit self) {
-  while @next_computer_turn() is some(turn) { @finish_thinking(turn) }
-}
-
-// The one person passes until the game is over. Returns what they're sent in each round.
-fn Lobby.pass_to_the_end(edit self, name: Str = "ann") -> List<Text> {
-  var rounds = List<Text>()
-  while @matches.has(1) {
-    @move(name, :pass)
-    rounds.push(@sent_to(name))
-  }
-
-  expect rounds.all(text => text.count("Coins Panels") == 1 and not text.contains("Waiting for"))
-  rounds
-}
-
 test "a game against easy" {
-  var state = lobby_with_computers([:easy])
+  var state = lobby_with_example_game(["ann", "easy"])
   rounds = state.pass_to_the_end()
   expect rounds[0].contains("\neasy-1 passes.\n") and rounds[1].contains("\neasy-1 passes.\n")
   expect rounds[2].contains("\neasy-1 moves Clover's stake to g7.\n")
@@ -309,7 +321,7 @@ test "a game against easy" {
 
 test "a game against hard" {
   set_time_limit(120s)
-  var state = lobby_with_computers([:hard])
+  var state = lobby_with_example_game(["ann", "hard"])
   rounds = state.pass_to_the_end()
   expect rounds[0].starts_with("""
     ann passes.
@@ -331,7 +343,7 @@ test "a game against hard" {
 
 test "a game against three computers" {
   set_time_limit(120s)
-  var state = lobby_with_computers([:easy, :hard, :hard])
+  var state = lobby_with_example_game(["ann", "easy", "hard", "hard"])
   rounds = state.pass_to_the_end()
   expect rounds[0].lines().filter(line => line.starts_with("easy") or line.starts_with("hard"))
     == ["easy-1 passes.", "hard-2 sets Edna's rope to 2.", "hard-3 sets Hazel's rope to 2."]
@@ -345,7 +357,7 @@ test "a game against three computers" {
 }
 
 test "while a computer thinks, the board waits for it, and nobody runs out of time" {
-  var state = lobby_with_computers([:hard]), tx = Tx.for_test()
+  var state = lobby_with_example_game(["ann", "hard"]), tx = Tx.for_test()
   state.act(edit tx, "ann", :play(:pass))
   expect state.sent_to("ann").lines().size == 3
   turn = state.begin_thinking()
@@ -363,7 +375,7 @@ test "while a computer thinks, the board waits for it, and nobody runs out of ti
 }
 
 test "a computer's move is played once, even if the next turn is a computer's too" {
-  var state = lobby_with_computers([:easy, :easy])
+  var state = lobby_with_example_game(["ann", "easy", "easy"])
   var tx = Tx.for_test()
   state.act(edit tx, "ann", :play(:pass))
   turn = state.begin_thinking()
@@ -376,7 +388,7 @@ test "a computer's move is played once, even if the next turn is a computer's to
 }
 
 test "a game ends with its last person, whether its computer is in line or thinking" {
-  var state = lobby_with_computers([:hard, :hard]), tx = Tx.for_test()
+  var state = lobby_with_example_game(["ann", "hard", "hard"]), tx = Tx.for_test()
   state.act(edit tx, "ann", :play(:pass))
   _ = state.sent_to("ann")
   thought = if each(false, true) { state.next_computer_turn() } else { none }
@@ -387,11 +399,8 @@ test "a game ends with its last person, whether its computer is in line or think
 }
 
 test "computers think in the order that their turns came, and one that thinks again goes first" {
-  var state = Lobby {}, tx = Tx.for_test()
-  for name in ["ann", "bob", "cy", "di"] { _ = state.admit(name) }
-  state.open_game(edit tx, "ann", 3, [:easy])
-  state.join(edit tx, "bob", 1)
-  for name in ["cy", "di"] { state.open_game(edit tx, name, 3, [:easy, :easy]) }
+  var state = lobby_with_game(["ann", "easy", "bob"]), tx = Tx.for_test()
+  for name in ["cy", "di"] { state.seat_players([name, "easy", "easy"]) }
   for name in ["ann", "di", "cy"] { state.act(edit tx, name, :play(:pass)) }
 
   interrupted = state.begin_thinking()
@@ -407,11 +416,7 @@ test "computers think in the order that their turns came, and one that thinks ag
 }
 
 test "a computer plays for the game as it stands, if someone leaves while it thinks" {
-  var state = Lobby {}, tx = Tx.for_test()
-  for name in ["ann", "bob"] { _ = state.admit(name) }
-  state.open_game(edit tx, "ann", 3, [:hard])
-  state.join(edit tx, "bob", 1)
-  state.use_example_garden()
+  var state = lobby_with_example_game(["ann", "hard", "bob"]), tx = Tx.for_test()
   state.act(edit tx, "ann", :play(:pass))
   interrupted = state.begin_thinking()
   _ = state.sent_to("bob")
@@ -430,12 +435,7 @@ test "a computer plays for the game as it stands, if someone leaves while it thi
 
 test "a game goes on with one person and a computer, which ignores a rival who has left" {
   set_time_limit(120s)
-  var state = Lobby {}, tx = Tx.for_test()
-  for name in ["ann", "bob"] { _ = state.admit(name) }
-  state.open_game(edit tx, "ann", 3)
-  state.join(edit tx, "bob", 1)
-  state.add_computer(edit tx, "ann", :hard)
-  state.use_example_garden()
+  var state = lobby_with_example_game(["ann", "bob", "hard"]), tx = Tx.for_test()
   for move in [Move.rope(:alfie, 12), :rope(:bramble, 12), :pass, :pass, :pass, :pass] {
     state.move("ann", move)
     state.move("bob", :pass)
@@ -453,21 +453,6 @@ test "a game goes on with one person and a computer, which ignores a rival who h
       ann: 170 for grass + 0 for patches - 112 in fines = 58
     hard-1 wins!
     """)
-}
-
-fn lobby_with_example_game(names: [Str]) -> Lobby {
-  var state = lobby_with_game(names)
-  state.use_example_garden()
-  state
-}
-
-// Ann and bob pass for some rounds, and read what they're sent.
-fn Lobby.pass_rounds(edit self, count: Int) {
-  for _ in 0..count {
-    for name in ["ann", "bob"] { @move(name, :pass) }
-  }
-
-  for name in ["ann", "bob"] { _ = @sent_to(name) }
 }
 
 test "a service that's handed over on a rival's turn keeps what it has, and can win" {
@@ -521,12 +506,7 @@ test "a computer plays the turn on which it's handed a service" {
 
 test "a computer that takes over has the next number, whatever its seat" {
   set_time_limit(120s)
-  var state = Lobby {}, tx = Tx.for_test()
-  for name in ["ann", "bob"] { _ = state.admit(name) }
-  state.open_game(edit tx, "ann", 3)
-  state.join(edit tx, "bob", 1)
-  state.add_computer(edit tx, "ann", :hard)
-  state.use_example_garden()
+  var state = lobby_with_example_game(["ann", "bob", "hard"]), tx = Tx.for_test()
   state.pass_rounds(3)
   state.hand_over(edit tx, "bob", :easy)
   expect state.sent_to("ann") == "bob has left, and easy-2 takes over.\n"
@@ -560,7 +540,7 @@ test "a computer that takes over on the very last turn can win by it" {
 }
 
 test "a game ends when its last person hands over, whoever's turn it is" {
-  var state = lobby_with_computers([:hard]), tx = Tx.for_test()
+  var state = lobby_with_example_game(["ann", "hard"]), tx = Tx.for_test()
   if each(false, true) { state.act(edit tx, "ann", :play(:pass)) }
   _ = state.sent_to("ann")
   thought = if each(false, true) { state.next_computer_turn() } else { none }
@@ -571,11 +551,8 @@ test "a game ends when its last person hands over, whoever's turn it is" {
 }
 
 test "a handover on another computer's turn leaves that turn first in line, and it's played once" {
-  var state = Lobby {}, tx = Tx.for_test()
-  for name in ["ann", "bob", "cy"] { _ = state.admit(name) }
-  state.open_game(edit tx, "ann", 3, [:easy])
-  state.join(edit tx, "bob", 1)
-  state.open_game(edit tx, "cy", 2, [:easy])
+  var state = lobby_with_game(["ann", "easy", "bob"]), tx = Tx.for_test()
+  state.seat_players(["cy", "easy"])
   for name in ["ann", "cy"] { state.act(edit tx, name, :play(:pass)) }
 
   thought = if each(false, true) { state.next_computer_turn() } else { none }
@@ -618,10 +595,9 @@ test "a connection counts toward a full server until it ends, even if its seat h
 test "a computer whose rival is connected thinks before those of abandoned games" {
   var state = Lobby {}, tx = Tx.for_test()
   for name in ["bob", "cy", "ann"] {
-    session = state.admit(name)
-    state.open_game(edit tx, name, 2, [:easy])
+    state.seat_players([name, "easy"])
     state.act(edit tx, name, :play(:pass))
-    if name != "ann" { state.depart(edit tx, session) }
+    if name != "ann" { state.depart(edit tx, state.session_of(name)) }
   }
 
   for id in [3, 1, 2] { expect state.begin_thinking().id == id }
@@ -634,13 +610,8 @@ test "whoever drops, returns or leaves, computers think first where someone is c
   var connected = Map<Text, Int>()  // the game of each person who is seated and connected
   var line = List<Int>(), thoughts = List<ComputerTurn>()
   for id in 1..=6 {
-    for name in ["a{id}", "b{id}"] {
-      _ = state.admit(name)
-      connected[name] = id
-    }
-
-    state.open_game(edit tx, "a{id}", 4, [:easy, :easy])
-    state.join(edit tx, "b{id}", id)
+    state.seat_players(["a{id}", "easy", "easy", "b{id}"])
+    for name in ["a{id}", "b{id}"] { connected[name] = id }
   }
 
   for _ in 0..200 {

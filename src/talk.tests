@@ -1,3 +1,13 @@
+fn admit(name: Name) -> Session {
+  arrival = shared_state.change(Shared, (state, _) => state.arrive(name))
+  :admitted(session) = arrival else panic("{name} wasn't admitted: {arrival}")
+  session
+}
+
+fn sent_to(session: Session) -> Text {
+  shared_state.change(Shared, (state, _) => state.take_outbox(session)).text
+}
+
 test "a line that's read just as the seat moves is ignored" with Shared = lobby.new() {
   (ann, bob) = (admit("ann"), admit("bob"))
   handle_line(ann, "new 2")
@@ -9,14 +19,4 @@ test "a line that's read just as the seat moves is ignored" with Shared = lobby.
 
   handle_line(ann, each("pass", "leave", "leave hard", "quit", "board", "mow"))
   for session in [ann, bob, moved] { expect sent_to(session) == "" }
-}
-
-fn admit(name: Name) -> Session {
-  :admitted(session) =
-    shared_state.change(Shared, (state, _) => state.arrive(name)) else panic("the name is taken")
-  session
-}
-
-fn sent_to(session: Session) -> Text {
-  shared_state.change(Shared, (state, _) => state.take_outbox(session)).text
 }
