@@ -3,6 +3,10 @@
 import tasks
 import server/scenarios { checkpoint, close, send_sigterm, wait, write_bytes }
 
+const has_moved = "Your seat has moved to another connection. Goodbye.\n"
+const no_seat = "No: no seat is held for that key. What's your name?\n"
+const shutting_down = "The server is shutting down. Goodbye.\n"
+
 fn with_server(scenario: fn()) {
   scenarios.run(main, settings: ["--listen", "127.0.0.1:8090"], scenario)
 }
@@ -15,6 +19,53 @@ fn send(connection: Str, text: Str) -> Text {
 fn receive(connection: Str) -> Text { send(connection, "") }
 
 fn arrive(name: Str) { expect send(name, "{name}\n").contains("Hello, {name}.") }
+
+// The first of them opens game 1, and the rest join it. Returns all that each has heard since they
+// were greeted, so there's nothing left to read. The last second of that is spent in silence.
+fn seat_players(names: [Str], free_seats: Int = 0) -> List<Text> {
+  var replies = List<Text>()
+  for seat, name in names {
+    arrive(name)
+    replies.push(send(name, if seat == 0 { "new {names.size + free_seats}\n" } else { "join 1\n" }))
+  }
+
+  List.filled_by(names.size, seat => replies[seat] + receive(names[seat]))
+}
+
+// Begins game 1, with nothing left to read, and returns each seat's key.
+fn start_game(names: [Str]) -> ignorable List<Text> {
+  heard = seat_players(names)
+  keys = heard.map(text => key_in(text))
+  for key in keys { expect heard.count(text => text.contains(key)) == 1 }
+  keys
+}
+
+// The key is on the line after the one that says a game begins.
+fn key_in(heard: Str) -> Text {
+  lines = heard.lines()
+  at = lines.find_where(line => line.contains(" begins. ")) else panic("no game has begun")
+  key = lines[at + 1].strip_prefix("If you're cut off, connect again and type: back ")
+    else panic("no key was given")
+  expect key.size == 12 and key.bytes.all(byte => byte is 'a'..='z' | '0'..='9')
+  copy key
+}
+
+// Types `back` and a key on a new connection, and returns the answer.
+fn come_back(connection: Str, key: Str) -> Text {
+  send(connection, "back {key}\n").trim_prefix("Welcome to Goats on Tethers. What's your name?\n")
+}
+
+// Ann and bob pass until only bob's last turn is left. Returns with nothing left to read.
+fn pass_until_the_last_turn() {
+  for turn in 0..47 { _ = send(["ann", "bob"][turn % 2], "pass\n") }
+  expect receive("bob").ends_with("Round 24 of 24. Your turn: stake, rope, fence or pass.\n")
+}
+
+// The lines from the one that says the game is over to the one that names the winners.
+fn result_in(heard: Str) -> Text {
+  rest = heard.cut_text("The game is over.\n").1 else panic("the game isn't over")
+  "The game is over.\n" + rest.cut_text("To play again").0
+}
 
 test "a player is asked for a name until it's a good one" with scenarios {
   with_server(() => {
@@ -99,33 +150,6 @@ test "a shutdown tells idle players, and doesn't wait for them" with scenarios {
   })
 }
 
-// The first of them opens game 1, and the rest join it. Returns with nothing left to read.
-fn start_game(names: [Str]) { _ = start_game_for_keys(names) }
-
-// Like start_game, and returns each seat's key.
-fn start_game_for_keys(names: [Str]) -> List<Text> {
-  var replies = List<Text>()
-  for seat, name in names {
-    arrive(name)
-    replies.push(send(name, if seat == 0 { "new {names.size}\n" } else { "join 1\n" }))
-  }
-
-  heard = List.filled_by(names.size, seat => replies[seat] + receive(names[seat]))
-  keys = heard.map(text => key_in(text))
-  for key in keys { expect heard.count(text => text.contains(key)) == 1 }
-  keys
-}
-
-// The key is on the line after the one that says a game begins.
-fn key_in(heard: Str) -> Text {
-  lines = heard.lines()
-  at = lines.find_where(line => line.contains(" begins. ")) else panic("no game has begun")
-  key = lines[at + 1].strip_prefix("If you're cut off, connect again and type: back ")
-    else panic("no key was given")
-  expect key.size == 12 and key.bytes.all(byte => byte is 'a'..='z' | '0'..='9')
-  copy key
-}
-
 test "help and the rules fit 80 columns, and a bad line only gets a hint" with scenarios {
   with_server(() => {
     arrive("ann")
@@ -188,9 +212,7 @@ test "idle games don't hide a new one" with scenarios {
 
 test "a game that everyone has left is gone" with scenarios {
   with_server(() => {
-    for name in ["ann", "bob"] { arrive(name) }
-    _ = send("ann", "new 3\n")
-    _ = send("bob", "join 1\n")
+    _ = seat_players(["ann", "bob"], free_seats: 1)
     close("ann")
     wait(1s)
     expect send("bob", "games\n") == "Game 1 has bob, and needs 2 more.\n"
@@ -483,19 +505,11 @@ test "whatever its players are doing, a shutdown ends a game with no leaver and 
   })
 }
 
-const has_moved = "Your seat has moved to another connection. Goodbye.\n"
-const no_seat = "No: no seat is held for that key. What's your name?\n"
-
-// Types `back` and a key on a new connection, and returns the answer.
-fn come_back(connection: Str, key: Str) -> Text {
-  send(connection, "back {key}\n").trim_prefix("Welcome to Goats on Tethers. What's your name?\n")
-}
-
 test "a key moves a seat from a connection that's still open, which then has no say"
     with scenarios {
   half_typed = each("", "qu")
   with_server(() => {
-    keys = start_game_for_keys(["ann", "bob"])
+    keys = start_game(["ann", "bob"])
     board = send("ann", "board\n{half_typed}")
     expect come_back("new", keys[0]) == "Welcome back, ann.\n{board}"
     reply = write_bytes("ann", "quit\n".trim_prefix(half_typed), 1s)
@@ -513,7 +527,7 @@ test "a key moves a seat from a connection that's still open, which then has no 
 test "lines that were queued on the old connection are never played, or answered" with scenarios {
   line = each("pass", "leave", "quit", "mow")
   with_server(() => {
-    keys = start_game_for_keys(["ann", "bob"])
+    keys = start_game(["ann", "bob"])
     _ = write_bytes("ann", "board\n".repeat(200) + "{line}\n", 0s)  // She has stopped reading.
     wait(1s)
     expect come_back("new", keys[0]).starts_with("Welcome back, ann.")
@@ -525,7 +539,7 @@ test "lines that were queued on the old connection are never played, or answered
 
 test "of connections that use a key at once, one is left with the seat" with scenarios {
   with_server(() => {
-    keys = start_game_for_keys(["ann", "bob"])
+    keys = start_game(["ann", "bob"])
     replies = simulate(only: [], () => tasks.map_index(3, i => come_back("c{i}", keys[0])))
 
     // Listening on a connection that has ended would open another.
@@ -543,7 +557,7 @@ test "of connections that use a key at once, one is left with the seat" with sce
 
 test "a key is only for its own seat in its own game" with scenarios {
   with_server(() => {
-    keys = start_game_for_keys(["ann", "bob", "cy"])
+    keys = start_game(["ann", "bob", "cy"])
     for wrong in [keys[0][..11], "{keys[0]}0", "{keys[0]} {keys[1]}", "ann", "aaaaaaaaaaaa"] {
       expect come_back("new", wrong) == no_seat
     }
@@ -563,7 +577,7 @@ test "a key is only for its own seat in its own game" with scenarios {
 
 test "quitting gives up the seat and its key at once" with scenarios {
   with_server(() => {
-    keys = start_game_for_keys(["ann", "bob"])
+    keys = start_game(["ann", "bob"])
     expect send("ann", "quit\n") == "Goodbye.\n"
     news = receive("bob")
     expect news.starts_with("ann has left, and taken") and news.contains("bob wins!")
@@ -575,7 +589,7 @@ test "quitting gives up the seat and its key at once" with scenarios {
 test "a player who is cut off keeps their seat and name, and comes back by their key"
     with scenarios {
   with_server(() => {
-    keys = start_game_for_keys(["ann", "bob"])
+    keys = start_game(["ann", "bob"])
     picture = send("bob", "board\n").trim_suffix("Round 1 of 24. Waiting for ann.\n")
     expect picture.contains("Alfie") and picture.contains("Bramble")
     close("ann")
@@ -594,7 +608,7 @@ test "a player who is cut off keeps their seat and name, and comes back by their
 test "the goats of a player who is cut off go on eating, and the news isn't replayed"
     with scenarios {
   with_server(() => {
-    keys = start_game_for_keys(["ann", "bob", "cy"])
+    keys = start_game(["ann", "bob", "cy"])
     expect send("cy", "x".repeat(300)) == "That line is too long. Goodbye.\n"
     expect send("ann", "pass\n").ends_with("Waiting for bob.\n")
     news = send("bob", "pass\n")
@@ -609,11 +623,8 @@ test "the goats of a player who is cut off go on eating, and the news isn't repl
 
 test "dropping and coming back neither restarts the clock nor clears missed turns" with scenarios {
   with_server(() => {
-    for name in ["ann", "bob"] { arrive(name) }
-    _ = send("ann", "new 2\n")
-    _ = send("bob", "join 1\n")
-    key = key_in(receive("ann"))
-    wait(90s)
+    key = start_game(["ann", "bob"])[0]
+    wait(89s)
     close("ann")
     wait(20s)
     expect come_back("ann", key).starts_with("Welcome back, ann.")
@@ -639,7 +650,7 @@ test "dropping and coming back neither restarts the clock nor clears missed turn
 test "a player who never comes back loses their seat and name at the third missed turn"
     with scenarios {
   with_server(() => {
-    keys = start_game_for_keys(["ann", "bob"])
+    keys = start_game(["ann", "bob"])
     close("ann")
     for _ in 1..=2 {
       wait(121s)
@@ -656,7 +667,7 @@ test "a player who never comes back loses their seat and name at the third misse
 
 test "a leader who is cut off on the last turn still wins" with scenarios {
   with_server(() => {
-    keys = start_game_for_keys(["ann", "bob"])
+    keys = start_game(["ann", "bob"])
 
     // On such short ropes, ann's goats leave her far behind in any garden.
     for move in ["rope a 1", "rope b 1"] + List.filled(21, "pass") {
@@ -680,7 +691,7 @@ test "a leader who is cut off on the last turn still wins" with scenarios {
 
 test "a return that crosses with the drop still gets the seat" with scenarios {
   with_server(() => {
-    keys = start_game_for_keys(["ann", "bob"])
+    keys = start_game(["ann", "bob"])
     (_, welcome) = simulate(only: [], () => {
       tasks.all(() => close("ann"), () => come_back("new", keys[0]))
     })
@@ -815,9 +826,7 @@ test "the person who has waited longest may add computers, until the game is ful
 
 test "someone who leaves and joins again has no longer waited longest" with scenarios {
   with_server(() => {
-    for name in ["ann", "bob"] { arrive(name) }
-    _ = send("ann", "new 4\n")
-    _ = send("bob", "join 1\n")
+    _ = seat_players(["ann", "bob"], free_seats: 2)
     expect send("ann", "leave\njoin 1\nadd easy\n").ends_with("No: only bob can add a computer.\n")
     expect send("bob", "add easy\n").starts_with("Game 1 has bob, ann, easy-1, and needs 1 more.")
     expect receive("ann") == ""
@@ -844,11 +853,8 @@ test "of a computer and a person who take the last seat at once, one gets it" wi
 
 test "handing over frees the player at once, and leaves a rival's clock running" with scenarios {
   with_server(() => {
-    for name in ["ann", "bob"] { arrive(name) }
-    _ = send("ann", "new 2\n")
-    key = key_in(send("bob", "join 1\n"))
-    _ = receive("ann")
-    wait(90s)
+    key = start_game(["ann", "bob"])[1]
+    wait(89s)
     expect send("bob", "leave easy\n") == "You've left the game.\n"
     expect send("bob", "new 2 easy\n").starts_with("Game 2 begins. You're service 1,")
     expect receive("ann") == "bob has left, and easy-1 takes over.\n"
@@ -888,7 +894,7 @@ test "only a game that has begun can be handed over, and only to easy or hard" w
 test "someone who has handed over has no say in the service, and nor has a namesake"
     with scenarios {
   with_server(() => {
-    keys = start_game_for_keys(["ann", "bob"])
+    keys = start_game(["ann", "bob"])
     expect send("bob", "leave hard\npass\nrope c 2\nboard\nleave easy\nleave\n")
       == "You've left the game.\n"
         + "No: you aren't in a game that has begun.\n".repeat(4)
@@ -906,7 +912,7 @@ test "someone who has handed over has no say in the service, and nor has a names
 
 test "a game that's handed over goes on for someone who is cut off" with scenarios {
   with_server(() => {
-    keys = start_game_for_keys(["ann", "bob"])
+    keys = start_game(["ann", "bob"])
     close("bob")
     wait(1s)
     expect send("ann", "leave easy\n") == "You've left the game.\n"
@@ -941,7 +947,7 @@ test "players who hand over at once get a number each, and each turn is played o
 test "a handover that crosses with a return either happens or leaves the seat as it was"
     with scenarios {
   with_server(() => {
-    keys = start_game_for_keys(["ann", "bob"])
+    keys = start_game(["ann", "bob"])
     (reply, welcome) = simulate(only: [], () => {
       tasks.all(() => send("bob", "leave easy\n"), () => come_back("new", keys[1]))
     })
@@ -969,14 +975,6 @@ test "handing over during a shutdown names no winner" with scenarios {
     heard = receive("bob")
     expect heard.ends_with("The server is shutting down. Goodbye.\n") and not heard.contains(" win")
   })
-}
-
-const shutting_down = "The server is shutting down. Goodbye.\n"
-
-// Ann and bob pass until only bob's last turn is left. Returns with nothing left to read.
-fn pass_until_the_last_turn() {
-  for turn in 0..47 { _ = send(["ann", "bob"][turn % 2], "pass\n") }
-  expect receive("bob").ends_with("Round 24 of 24. Your turn: stake, rope, fence or pass.\n")
 }
 
 test "a line that's finished during a shutdown doesn't end the game" with scenarios {
@@ -1059,9 +1057,7 @@ test "whatever is typed during a shutdown, those still in a game are told only o
   }
 
   with_server(() => {
-    for name in ["ann", "bob"] { arrive(name) }
-    _ = send("ann", if has_begun { "new 2\n" } else { "new 3\n" })
-    _ = send("bob", "join 1\n")
+    _ = seat_players(["ann", "bob"], free_seats: if has_begun { 0 } else { 1 })
     expect finish_during_shutdown("ann", line) == answer
     expect receive("bob") == shutting_down
   })
@@ -1070,7 +1066,7 @@ test "whatever is typed during a shutdown, those still in a game are told only o
 test "nobody takes a seat during a shutdown, by opening, joining or coming back" with scenarios {
   way = each(0..3)
   with_server(() => {
-    keys = start_game_for_keys(["ann", "bob"])
+    keys = start_game(["ann", "bob"])
     _ = send("cy", "cy\nnew 2\n")
     lines: List<Text> = ["di\nnew 2 easy", "di\njoin 2", "back {keys[0]}"]
     heard = finish_during_shutdown("new", lines[way])
@@ -1090,7 +1086,7 @@ const ann_won_unopposed = """
 test "someone who won while cut off can see that for an hour, and it gives them no seat or name"
     with scenarios {
   with_server(() => {
-    keys = start_game_for_keys(["ann", "bob"])
+    keys = start_game(["ann", "bob"])
     close("ann")
     wait(1s)
     _ = send("bob", "leave\n")
@@ -1113,7 +1109,7 @@ test "however a game ends, a key shows its result just if its player was cut off
   ending = each(Ending.all)
   has_returned = each(false, true)
   with_server(() => {
-    keys = start_game_for_keys(["ann", "bob"])
+    keys = start_game(["ann", "bob"])
     is_played_out = ending is not :rival_leaves | :rival_quits
     if is_played_out { pass_until_the_last_turn() }
     close("ann")
@@ -1150,16 +1146,10 @@ test "however a game ends, a key shows its result just if its player was cut off
   })
 }
 
-// The lines from the one that says the game is over to the one that names the winners.
-fn result_in(heard: Str) -> Text {
-  rest = heard.cut_text("The game is over.\n").1 else panic("the game isn't over")
-  "The game is over.\n" + rest.cut_text("To play again").0
-}
-
 test "of two who are cut off, only the one who outlasts the other is shown a result"
     with scenarios {
   with_server(() => {
-    keys = start_game_for_keys(["ann", "bob"])
+    keys = start_game(["ann", "bob"])
     for name in ["ann", "bob"] { close(name) }
     for _ in 0..5 { wait(121s) }
     expect come_back("new", keys[0]) == no_seat
