@@ -3,26 +3,25 @@
 import tasks
 import server/scenarios { checkpoint, close, send_sigterm, wait, write_bytes }
 
-const has_moved = "Your seat has moved to another connection. Goodbye.\n"
-const no_seat = "No: no seat is held for that key. What's your name?\n"
-const shutting_down = "The server is shutting down. Goodbye.\n"
+pub const has_moved = "Your seat has moved to another connection. Goodbye.\n"
+pub const no_seat = "No: no seat is held for that key. What's your name?\n"
 
-fn with_server(scenario: fn()) {
+pub fn with_server(scenario: fn()) {
   scenarios.run(main, settings: ["--listen", "127.0.0.1:8090"], scenario)
 }
 
 // Sends text on the named connection, which stays open, and returns what arrives within a second.
-fn send(connection: Str, text: Str) -> Text {
+pub fn send(connection: Str, text: Str) -> Text {
   write_bytes(connection, text, 1s).bytes().utf8_lossy()
 }
 
-fn receive(connection: Str) -> Text { send(connection, "") }
+pub fn receive(connection: Str) -> Text { send(connection, "") }
 
-fn arrive(name: Str) { expect send(name, "{name}\n").contains("Hello, {name}.") }
+pub fn arrive(name: Str) { expect send(name, "{name}\n").contains("Hello, {name}.") }
 
 // The first of them opens game 1, and the rest join it. Returns all that each has heard since they
 // were greeted, so there's nothing left to read. The last second of that is spent in silence.
-fn seat_players(names: [Str], free_seats: Int = 0) -> List<Text> {
+pub fn seat_players(names: [Str], free_seats: Int = 0) -> List<Text> {
   var replies = List<Text>()
   for seat, name in names {
     arrive(name)
@@ -33,7 +32,7 @@ fn seat_players(names: [Str], free_seats: Int = 0) -> List<Text> {
 }
 
 // Begins game 1, with nothing left to read, and returns each seat's key.
-fn start_game(names: [Str]) -> ignorable List<Text> {
+pub fn start_game(names: [Str]) -> ignorable List<Text> {
   heard = seat_players(names)
   keys = heard.map(text => key_in(text))
   for key in keys { expect heard.count(text => text.contains(key)) == 1 }
@@ -41,7 +40,7 @@ fn start_game(names: [Str]) -> ignorable List<Text> {
 }
 
 // The key is on the line after the one that says a game begins.
-fn key_in(heard: Str) -> Text {
+pub fn key_in(heard: Str) -> Text {
   lines = heard.lines()
   at = lines.find_where(line => line.contains(" begins. ")) else panic("no game has begun")
   key = lines[at + 1].strip_prefix("If you're cut off, connect again and type: back ")
@@ -51,18 +50,18 @@ fn key_in(heard: Str) -> Text {
 }
 
 // Types `back` and a key on a new connection, and returns the answer.
-fn come_back(connection: Str, key: Str) -> Text {
+pub fn come_back(connection: Str, key: Str) -> Text {
   send(connection, "back {key}\n").trim_prefix("Welcome to Goats on Tethers. What's your name?\n")
 }
 
 // Ann and bob pass until only bob's last turn is left. Returns with nothing left to read.
-fn pass_until_the_last_turn() {
+pub fn pass_until_the_last_turn() {
   for turn in 0..47 { _ = send(["ann", "bob"][turn % 2], "pass\n") }
   expect receive("bob").ends_with("Round 24 of 24. Your turn: stake, rope, fence or pass.\n")
 }
 
 // The lines from the one that says the game is over to the one that names the winners.
-fn result_in(heard: Str) -> Text {
+pub fn result_in(heard: Str) -> Text {
   rest = heard.cut_text("The game is over.\n").1 else panic("the game isn't over")
   "The game is over.\n" + rest.cut_text("To play again").0
 }
@@ -136,17 +135,6 @@ test "silence ends a connection after a minute at the name prompt, or an hour la
     expect receive("ann") == ""
     wait(2m)
     expect receive("ann") == goodbye
-  })
-}
-
-test "a shutdown tells idle players, and doesn't wait for them" with scenarios {
-  with_server(() => {
-    arrive("ann")
-    since = checkpoint()
-    send_sigterm()
-    expect since.exit_codes() == [0]
-    expect checkpoint().at - since.at < 1000
-    expect receive("ann") == "The server is shutting down. Goodbye.\n"
   })
 }
 
@@ -457,54 +445,6 @@ test "a player who stops reading holds nobody up" with scenarios {
   })
 }
 
-test "a shutdown doesn't hand the game to a player whose line is still arriving" with scenarios {
-  with_server(() => {
-    start_game(["ann", "bob"])
-    _ = send("bob", "rope c")
-    _ = tasks.all(send_sigterm, () => {
-      wait(1s)
-      expect send("ann", "pass\n") == shutting_down
-    })
-
-    expect receive("bob") == shutting_down
-  })
-}
-
-test "quitting during a shutdown names no leaver and no winner" with scenarios {
-  with_server(() => {
-    start_game(["ann", "bob"])
-    _ = send("ann", "qu")
-    _ = send("bob", "rope c")
-    _ = tasks.all(send_sigterm, () => {
-      wait(1s)
-      expect send("ann", "it\n") == "Goodbye.\n"
-    })
-
-    expect receive("bob") == "The server is shutting down. Goodbye.\n"
-  })
-}
-
-test "whatever its players are doing, a shutdown ends a game with no leaver and no winner"
-    with scenarios {
-  set_time_limit(120s)
-  names = ["ann", "bob", "cy"][..each(2, 3)]
-
-  // What each of the first two sends before the signal, and what they send after it.
-  habits = [("", ""), ("rope", ""), ("pa", "ss\n"), ("", "pass\n"), ("", "board\ntry pass\n")]
-  lines = [habits[each(0..habits.size)], habits[each(0..habits.size)]]
-  with_server(() => {
-    start_game(names)
-    _ = send("visitor", "d")  // An unfinished line keeps the server up for a few seconds.
-    for i, (before, _) in lines { _ = send(names[i], before) }
-    (_, replies) = tasks.all(send_sigterm, () => {
-      wait(500ms)
-      tasks.map_index(names.size, i => send(names[i], lines.get(i)?.1 else ""))
-    })
-
-    for i, reply in replies { expect reply + receive(names[i]) == shutting_down }
-  })
-}
-
 test "a key moves a seat from a connection that's still open, which then has no say"
     with scenarios {
   half_typed = each("", "qu")
@@ -788,17 +728,6 @@ test "computers in several games each move once, while people move and leave at 
   })
 }
 
-test "a shutdown in a game against a computer names no winner" with scenarios {
-  with_server(() => {
-    arrive("ann")
-    _ = send("ann", "new 2 easy\n")
-    since = checkpoint()
-    (_, reply) = tasks.all(send_sigterm, () => send("ann", "pass\n"))
-    expect since.exit_codes() == [0]
-    expect reply.ends_with("The server is shutting down. Goodbye.\n") and not reply.contains(" win")
-  })
-}
-
 test "the person who has waited longest may add computers, until the game is full" with scenarios {
   with_server(() => {
     for name in ["ann", "bob"] { arrive(name) }
@@ -959,119 +888,6 @@ test "a handover that crosses with a return either happens or leaves the seat as
       expect reply == has_moved and welcome.starts_with("Welcome back, bob.")
       expect send("ann", "pass\n").ends_with("Waiting for bob.\n")
     }
-  })
-}
-
-test "handing over during a shutdown names no winner" with scenarios {
-  with_server(() => {
-    start_game(["ann", "bob"])
-    _ = send("ann", "leave ")
-    _ = send("bob", "rope c")
-    _ = tasks.all(send_sigterm, () => {
-      wait(1s)
-      expect send("ann", "easy\n").starts_with("You've left the game.\n")
-    })
-
-    heard = receive("bob")
-    expect heard.ends_with("The server is shutting down. Goodbye.\n") and not heard.contains(" win")
-  })
-}
-
-test "a line that's finished during a shutdown doesn't end the game" with scenarios {
-  (before, after) = each(("le", "ave\n"), ("pa", "ss\n"))
-  with_server(() => {
-    start_game(["ann", "bob"])
-    if before == "pa" { pass_until_the_last_turn() }
-    _ = send("ann", "pa")
-    _ = send("bob", before)
-    _ = tasks.all(send_sigterm, () => {
-      wait(300ms)
-      send("bob", after)
-    })
-
-    expect receive("ann") == shutting_down
-  })
-}
-
-// Ann misses two turns, and bob passes on his. Returns 0.4 seconds before her third runs out.
-fn wait_until_ann_is_almost_out() {
-  for _ in 1..=2 {
-    wait(121s)
-    _ = send("bob", "pass\n")
-    _ = receive("ann")
-  }
-
-  wait(119.4s)  // The last two steps took 0.1 seconds each.
-}
-
-test "a third missed turn that runs out during a shutdown doesn't end the game" with scenarios {
-  with_server(() => {
-    start_game(["ann", "bob"])
-    wait_until_ann_is_almost_out()
-    _ = write_bytes("bob", "bo", 0s)
-    send_sigterm()
-    for name in ["ann", "bob"] { expect receive(name) == shutting_down }
-  })
-}
-
-// Sends a line's first byte before a shutdown, and the rest during it. Returns all that's heard.
-fn finish_during_shutdown(connection: Str, line: Str) -> Text {
-  _ = send("visitor", "d")  // An unfinished line keeps the server up for a few seconds.
-  _ = send(connection, line[..1])
-  (_, reply) = tasks.all(send_sigterm, () => {
-    wait(300ms)
-    send(connection, "{line[1..]}\n")
-  })
-
-  reply + receive(connection)
-}
-
-test "whatever is typed during a shutdown, those still in a game are told only of the shutdown"
-    with scenarios {
-  set_time_limit(120s)
-  has_begun = each(true, false)
-  line = each(
-    "pass",
-    "rope a 1",
-    "rope c 1",
-    "try pass",
-    "board",
-    "reach a",
-    "help",
-    "rules",
-    "games",
-    "new 2",
-    "join 1",
-    "add easy",
-    "leave",
-    "leave easy",
-    "quit",
-    "mow",
-    "x".repeat(300),
-  )
-  answer = match line {
-    "quit" => "Goodbye.\n"
-    "leave easy" if not has_begun => shutting_down
-    "leave" | "leave easy" => "You've left the game.\n{shutting_down}"
-    else => shutting_down
-  }
-
-  with_server(() => {
-    _ = seat_players(["ann", "bob"], free_seats: if has_begun { 0 } else { 1 })
-    expect finish_during_shutdown("ann", line) == answer
-    expect receive("bob") == shutting_down
-  })
-}
-
-test "nobody takes a seat during a shutdown, by opening, joining or coming back" with scenarios {
-  way = each(0..3)
-  with_server(() => {
-    keys = start_game(["ann", "bob"])
-    _ = send("cy", "cy\nnew 2\n")
-    lines: List<Text> = ["di\nnew 2 easy", "di\njoin 2", "back {keys[0]}"]
-    heard = finish_during_shutdown("new", lines[way])
-    expect (heard.cut_text("type new 2 easy.\n").1 else heard) == shutting_down
-    for name in ["ann", "bob", "cy"] { expect receive(name) == shutting_down }
   })
 }
 
