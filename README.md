@@ -139,7 +139,7 @@ and that `games` doesn't give up your seat. In a shutdown, it attempts no handov
   passes for you only once your time is up. The news of a move is written from its own meals and
   payouts (src/playing.stet).
 - **A computer's turn.** Its move is played only on a computer's turn, and only if the game is still
-  just as it was when the thinking began. Starting to think changes no game (src/thinking.stet). A
+  just as it was when the thinking began. Starting to think changes no game (src/computer_turns.stet). A
   computer never runs out of time.
 - **Handing over.** It's accepted exactly when you're in a game that has begun, and a refusal
   changes nothing. That game goes on just if it has another person. If so, a computer of the level

@@ -1,6 +1,6 @@
 // The state that all connections share: who is here, their games, and what each has yet to be sent.
 // A change runs on a draft, so if it fails or panics, the state stays as it was.
-part seating, playing, returning, thinking
+part seating, playing, returning, computer_turns
 
 import shared_state { SharedState, Table, Tx, Visitor }
 import tasks

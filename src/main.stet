@@ -10,11 +10,11 @@ import server/config
 import server/listener
 import ./capacity { Capacity, least_memory }
 import ./computer
+import ./computer_workers
 import ./game
 import ./lobby { Shared }
 import ./referee
 import ./talk
-import ./thinkers
 
 // Every move comes from a player, the referee or a computer, whose claims say what each may play.
 // A computer also tries moves as it chooses, but can only read the game that it's given.
@@ -38,7 +38,12 @@ claim never uses lobby.Lobby.withdraw except [
 
 // Only a move or a withdrawal can give a game a result. Each function that's listed here claims to
 // make neither once a shutdown has begun.
-claim never uses lobby.Lobby.play except [talk.handle_line, referee.time_out, thinkers.play_turn]
+claim never uses lobby.Lobby.play except [
+  talk.handle_line,
+  referee.time_out,
+  computer_workers.play_turn,
+]
+
 claim never uses lobby.Lobby.withdraw except [talk.handle_line, referee.time_out, talk.depart]
 
 // A service changes its name only when it's handed over.
@@ -72,7 +77,9 @@ fn main() {
       port => Console.line("listening on {address.line_with_port(port)}"),
       connection => talk.handle_connection(edit connection),
       talk.send_goodbye,
-      background: () => { _ = tasks.all(referee.keep_time, thinkers.play_turns) },
+      background: () => {
+        _ = tasks.all(referee.keep_time, computer_workers.play_turns)
+      },
     )
     if not has_listened { tasks.quit(1) }
   }

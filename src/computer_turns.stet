@@ -1,5 +1,5 @@
-// The computers' turns, which wait in one line. A computer thinks about a copy of its game, and
-// the lobby goes on with other things meanwhile.
+// The computers' turns, which wait in one line. A worker (computer_workers.stet) takes one and
+// thinks about a copy of its game, and the lobby goes on with other things meanwhile.
 part of lobby
 
 pub const computer_turn_came = tasks.Notify.new()
