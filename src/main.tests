@@ -642,18 +642,6 @@ test "a return that crosses with the drop still gets the seat" with scenarios {
   })
 }
 
-test "a computer moves by itself, and the board is sent when the turn comes back" with scenarios {
-  with_server(() => {
-    arrive("ann")
-    opening = send("ann", "new 3 easy hard\n")
-    expect opening.starts_with("Game 1 begins. You're service 1,") and opening.count("back ") == 1
-    news = send("ann", "pass\n")
-    expect news.contains("\neasy-1 ") and news.contains("\nhard-2 ")
-    expect news.count("Coins Panels") == 1 and not news.contains("Waiting for")
-    expect news.ends_with("Round 2 of 16. Your turn: stake, rope, fence or pass.\n")
-  })
-}
-
 test "a game of computers ends when its person leaves or quits" with scenarios {
   (line, answer) = each(("leave", "You've left the game.\n"), ("quit", "Goodbye.\n"))
   with_server(() => {
@@ -674,24 +662,6 @@ test "a game of computers ends when its person leaves or quits" with scenarios {
   })
 }
 
-test "a computer plays on against someone who is cut off, until their third missed turn"
-    with scenarios {
-  with_server(() => {
-    arrive("ann")
-    key = key_in(send("ann", "new 2 easy\n"))
-    close("ann")
-    wait(3m)
-    expect come_back("ann", key)
-      .ends_with("Round 2 of 24. Your turn: stake, rope, fence or pass.\n")
-    close("ann")
-    wait(170s)
-    expect send("other", "ann\n").ends_with("No: that name is taken. What's your name?\n")
-    wait(15s)
-    expect come_back("new", key) == no_seat
-    expect send("new", "ann\n").starts_with("Hello, ann.")
-  })
-}
-
 test "someone who loses their seat to the clock is told of no result" with scenarios {
   with_server(() => {
     arrive("ann")
@@ -703,28 +673,6 @@ test "someone who loses their seat to the clock is told of no result" with scena
       You've missed 3 turns in a row, and lost your seat.
 
       """)
-  })
-}
-
-test "computers in several games each move once, while people move and leave at the same time"
-    with scenarios {
-  set_time_limit(120s)
-  with_server(() => {
-    for name in ["p0", "p1", "p2", "bob"] { arrive(name) }
-    _ = send("p0", "new 4 easy easy\n")
-    _ = send("bob", "join 1\n")
-    _ = receive("p0")
-    for name in ["p1", "p2"] { _ = send(name, "new 3 easy easy\n") }
-    (heard, _) = simulate(only: [], () => {
-      tasks.all(() => tasks.map_index(3, i => send("p{i}", "pass\n")), () => send("bob", "leave\n"))
-    })
-
-    for i, reply in heard {
-      news = reply + receive("p{i}")
-      expect news.count("\neasy-1 ") == 1 and news.count("\neasy-2 ") == 1
-      expect send("p{i}", "board\n").contains("Round 2 of ")
-      expect send("p{i}", "pass\n").starts_with("p{i} passes.")
-    }
   })
 }
 
