@@ -145,7 +145,7 @@ and that `games` doesn't give up your seat. In a shutdown, it attempts no handov
   changes nothing. That game goes on just if it has another person. If so, a computer of the level
   that you asked for has your seat, and the only other change to the game is your service's name.
   So the garden, everyone's coins and panels, the turn and its clock stay as they were. You're left
-  with no seat and no key, and no other game, seat or key changes (src/seating.stet).
+  with no seat and no key, and no other game, seat or key changes (src/leaving.stet).
 - **Seats.** When you leave, quit or disconnect, you give up no seat but your own. What's proved is
   that no other service is made to leave a game that has begun. It's only tested that the others'
   game goes on, and that they keep their seats in one that's waiting.
@@ -156,7 +156,7 @@ and that `games` doesn't give up your seat. In a shutdown, it attempts no handov
   does give up the seat is only tested.
 - **Drops.** While fewer players are counted as cut off than the limit on held seats, a drop from a
   game that has begun leaves you your name, seat and key. It changes no game, clock or count of
-  missed turns (src/lobby.stet). That limit follows from the memory as above (src/capacity.stet).
+  missed turns (src/leaving.stet). That limit follows from the memory as above (src/capacity.stet).
 - **Coming back.** Taking up a seat succeeds exactly when the key is in the server's records of
   seats, and gives the new connection its owner's. That changes no other player, and no game, key,
   clock or count of missed turns (src/returning.stet).

@@ -1,6 +1,6 @@
 // The state that all connections share: who is here, their games, and what each has yet to be sent.
 // A change runs on a draft, so if it fails or panics, the state stays as it was.
-part seating, playing, returning, computer_turns
+part seating, playing, leaving, returning, computer_turns
 
 import shared_state { SharedState, Table, Tx, Visitor }
 import tasks
@@ -104,45 +104,6 @@ pub fn Lobby.is_current(self, session: Session) -> Bool {
   claim result == (@players.get(session.name)?.session_id == session.id)
 
   @players.get(session.name) is some(player) and player.session_id == session.id
-}
-
-// Ends a session. In a game that has begun, the seat is held if there's room.
-// It's safe to repeat this, as an interrupted cleanup does.
-pub fn Lobby.depart(edit self, edit tx: Tx, session: Session) {
-  // A player gives up only their own seat.
-  claim before Lobby.withdraw(_, _, id, seat) {
-    (old @players).get(session.name)?.place == :playing(id, seat)
-  }
-
-  // Within the limit, a drop leaves every game as it was, with its clock and its missed turns. The
-  // player keeps their name, their seat and their key.
-  spec was = (old @players).get(session.name)
-  spec has_room = old @cut_off_count < (old @capacity).held_seats
-  claim if was is some(player) and player.place is :playing(_, _) and has_room {
-    identical(@matches, old @matches)
-      and identical(@keys, old @keys)
-      and @players.get(session.name) is some(held)
-      and held.place == player.place
-      and held.key == player.key
-  }
-
-  // The end of a connection that the seat has moved from affects no player, game or key.
-  claim if was?.session_id != session.id {
-    identical(self, Lobby { ..old self, outboxes: @outboxes })
-  }
-
-  @outboxes.remove(session.id)
-  if not @is_current(session) { return }
-
-  place = @players.at(session.name).place
-  if place is :playing(id, _) and @cut_off_count < @capacity.held_seats {
-    @players.at_to_edit(session.name).session_id = none
-    @cut_off_count += 1
-    @update_attendance(id)
-  } else {
-    @vacate(edit tx, session.name, place)
-    @players.remove(session.name)
-  }
 }
 
 // Queues one or more lines for a player, unless they're cut off. `text` has no newline at its end.

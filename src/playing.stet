@@ -148,29 +148,6 @@ spec fn Lobby.is_late(self, id: Int, seat: Seat, now: MonotonicTime) -> Bool {
     and under_way.levels[seat] is none
 }
 
-fn Lobby.withdraw(edit self, edit tx: Tx, id: Int, seat: Seat) {
-  claim before Game.withdraw(left, leaver) {
-    (old @matches).get(id)?.game == left and leaver == seat
-  }
-
-  // No game outlasts its last person.
-  claim if @matches.get(id) is some(rest) {
-    any other: Seat { rest.game.is_playing(other) and rest.levels[other] is none }
-  }
-
-  edit game = @matches.at_to_edit(id).game
-  was_their_turn = game.turn == seat
-  game.withdraw(seat)
-  name = copy game.services[seat].name
-  is_over = game.is_over()
-
-  @unseat(name)
-  if @matches.at(id).people().is_empty() { return @end_match(id) }
-  @update_attendance(id)
-  @announce(edit tx, id, "{name} has left, and taken their goats home.")
-  if was_their_turn or is_over { @begin_turn(edit tx, id) }
-}
-
 // A computer's turn just joins the line. Otherwise this starts the clock and shows everyone the
 // board, and if the game is over, that ends it.
 fn Lobby.begin_turn(edit self, edit tx: Tx, id: Int) {
@@ -197,11 +174,6 @@ fn Lobby.begin_turn(edit self, edit tx: Tx, id: Int) {
   }
 
   if game.is_over() { @end_match(id) }
-}
-
-fn Lobby.end_match(edit self, id: Int) {
-  @matches.remove(id)
-  @computer_turns.remove(id)
 }
 
 fn Lobby.announce(edit self, edit tx: Tx, id: Int, text: Str) {

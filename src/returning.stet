@@ -55,25 +55,7 @@ pub fn Lobby.come_back(edit self, edit tx: Tx, key: Str) -> Session? {
   session
 }
 
-fn Lobby.keep_result(edit self, name: Str, game: Game) {
-  key = @players.at(name).key else panic("a seat has no key")
-  @results.keep(key, report.ending(game), Clock.monotonic(), @capacity.held_seats)
-}
-
 // Returns none unless the key's game ended lately, while its player was cut off.
 pub fn Lobby.missed_result(self, key: Str, now: MonotonicTime) -> Text? { @results.find(key, now) }
-
-// Takes a player out of a game that has begun, which ends their key. If they're cut off, it frees
-// their name too.
-fn Lobby.unseat(edit self, name: Str) {
-  edit player = @players.at_to_edit(name)
-  key = player.key.take() else panic("a seat has no key")
-  player.place = :hall
-  @keys.remove(key)
-  if @is_cut_off(name) {
-    @players.remove(name)
-    @cut_off_count -= 1
-  }
-}
 
 fn Lobby.is_cut_off(self, name: Str) -> Bool { @players.at(name).session_id is none }
