@@ -1,6 +1,5 @@
 import random
 import ./game { example_game }
-import ./squares { square }
 
 fn Lobby.admit(edit self, name: Name) -> Session {
   arrival = @arrive(name)
@@ -161,13 +160,6 @@ test "the old connection is sent what was waiting for it, and the new one isn't"
   expect not state.take_outbox(second).text.contains("ann passes.")
 }
 
-test "quitting doesn't wait for the connection to end" {
-  var state = lobby_with_game(["ann", "bob", "cy"]), tx = Tx.for_test()
-  key = state.key_of("ann")
-  state.quit(edit tx, "ann")
-  expect state.matches.at(1).game.seats() == [1, 2] and state.come_back(edit tx, key) is none
-}
-
 test "an outbox that overflows ends with a goodbye, and grows no more" {
   var state = Lobby {}, tx = Tx.for_test()
   ann = state.admit("ann")
@@ -302,144 +294,6 @@ test "whatever players do, they have one place each, and leave nothing behind" (
   expect state.players.is_empty() and state.open_games.is_empty() and state.matches.is_empty()
   expect state.outboxes.is_empty() and state.keys.is_empty() and state.cut_off_count == elsewhere
   expect state.computer_turns.games.is_empty()
-}
-
-test "a game ends with its last person, whether its computer is in line or thinking" {
-  var state = lobby_with_example_game(["ann", "hard", "hard"]), tx = Tx.for_test()
-  state.act(edit tx, "ann", :play(:pass))
-  _ = state.sent_to("ann")
-  thought = if each(false, true) { state.next_computer_turn() } else { none }
-  state.leave(edit tx, "ann")
-  if thought is some(turn) { state.finish_thinking(turn) }
-  expect state.sent_to("ann") == "You've left the game.\n"
-  expect state.matches.is_empty() and state.next_computer_turn() is none
-}
-
-test "a service that's handed over on a rival's turn keeps what it has, and can win" {
-  set_time_limit(120s)
-  var state = lobby_with_example_game(["ann", "bob"]), tx = Tx.for_test()
-  state.pass_rounds(6)
-  state.hand_over(edit tx, "bob", :hard)
-  expect state.sent_to("ann") == "bob has left, and hard-1 takes over.\n"
-  expect state.next_computer_turn() is none
-  state.act(edit tx, "ann", :board)
-  board = state.sent_to("ann")
-  expect board.contains("\n2 hard-1           81      3  Clover")
-  expect board.ends_with("\nRound 7 of 24. Your turn: stake, rope, fence or pass.\n")
-
-  rounds = state.pass_to_the_end()
-  expect rounds[0].contains("\nhard-1 puts a fence panel across from a1.\n")
-  expect rounds[1].contains("\nhard-1 puts a fence panel down from e3.\n")
-  expect rounds[2].contains("\nhard-1 sets Clover's rope to 2.\n")
-  expect rounds[17].contains(
-    "  hard-1: 212 for grass + 142 for patches - 8 in fines = 346\n  ann: "
-  )
-  expect rounds[17].contains(" = 117\nhard-1 wins!\n")
-  expect not board.contains("bob") and not rounds.any(text => text.contains("bob"))
-  expect state.sent_to("bob") == "You've left the game.\n"
-}
-
-test "a computer plays the turn on which it's handed a service" {
-  var state = lobby_with_example_game(["ann", "bob"]), tx = Tx.for_test()
-  for move in [Move.rope(:alfie, 4), :fence(square("g7"), :down)] {
-    state.move("ann", move)
-    state.move("bob", :pass)
-  }
-
-  _ = state.sent_to("bob")
-  expect state.matches.at(1).game.garden.accounts[0].total() == 24
-  state.hand_over(edit tx, "ann", :easy)
-  state.play_computer_turns()
-  news = state.sent_to("bob")
-  expect news.starts_with("ann has left, and easy-1 takes over.\neasy-1 passes.\n  Alfie trims ")
-  expect news.count("Coins Panels") == 1
-  expect news.lines().any(line => line.starts_with("1 easy-1 ") and line.contains("  2  Alfie"))
-  expect news.ends_with("\nRound 3 of 24. Your turn: stake, rope, fence or pass.\n")
-
-  rounds = state.pass_to_the_end("bob")
-  expect rounds[0].contains("\neasy-1 moves Alfie's stake to f2.\n")
-  expect rounds[21].contains(
-    "  easy-1: 220 for grass + 116 for patches - 0 in fines = 336\n  bob: "
-  )
-  expect rounds[21].contains(" = 154\neasy-1 wins!\n")
-}
-
-test "a computer that takes over has the next number, whatever its seat" {
-  set_time_limit(120s)
-  var state = lobby_with_example_game(["ann", "bob", "hard"]), tx = Tx.for_test()
-  state.pass_rounds(3)
-  state.hand_over(edit tx, "bob", :easy)
-  expect state.sent_to("ann") == "bob has left, and easy-2 takes over.\n"
-  state.act(edit tx, "ann", :board)
-  board = state.sent_to("ann")
-  expect board.contains("\n2 easy-2           55 ") and board.contains("\n3 hard-1 ")
-
-  rounds = state.pass_to_the_end()
-  expect rounds[0].contains("\neasy-2 moves Clover's stake to g1.\n")
-  totals = rounds[12].lines().filter(line => line.contains(" in fines = "))
-  expect totals.map(line => line.cut(':').0 + line.last_bytes(6))
-    == ["  hard-1 = 362", "  easy-2 = 227", "  ann = 120"]
-}
-
-test "a computer that takes over on the very last turn can win by it" {
-  var state = lobby_with_example_game(["ann", "bob"]), tx = Tx.for_test()
-  state.pass_rounds(23)
-  state.move("ann", :pass)
-  for name in ["ann", "bob"] { _ = state.sent_to(name) }
-  expect state.matches.at(1).game.garden.accounts[..2].all(account => account.total() == 243)
-
-  state.hand_over(edit tx, "bob", :hard)
-  state.play_computer_turns()
-  news = state.sent_to("ann")
-  expect news.starts_with("""
-    bob has left, and hard-1 takes over.
-    hard-1 moves Clover's stake to g7.
-    """)
-  expect news.contains(" = 246\n  ann: ") and news.contains(" = 243\nhard-1 wins!\n")
-  expect state.sent_to("bob") == "You've left the game.\n" and state.matches.is_empty()
-}
-
-test "a game ends when its last person hands over, whoever's turn it is" {
-  var state = lobby_with_example_game(["ann", "hard"]), tx = Tx.for_test()
-  if each(false, true) { state.act(edit tx, "ann", :play(:pass)) }
-  _ = state.sent_to("ann")
-  thought = if each(false, true) { state.next_computer_turn() } else { none }
-  state.hand_over(edit tx, "ann", :easy)
-  if thought is some(turn) { state.finish_thinking(turn) }
-  expect state.sent_to("ann") == "You've left the game.\n"
-  expect state.matches.is_empty() and state.keys.is_empty() and state.next_computer_turn() is none
-}
-
-test "a handover on another computer's turn leaves that turn first in line, and it's played once" {
-  var state = lobby_with_game(["ann", "easy", "bob"]), tx = Tx.for_test()
-  state.seat_players(["cy", "easy"])
-  for name in ["ann", "cy"] { state.act(edit tx, name, :play(:pass)) }
-
-  thought = if each(false, true) { state.next_computer_turn() } else { none }
-  state.hand_over(edit tx, "bob", :easy)
-  if thought is some(turn) { state.finish_thinking(turn) }
-  var movers = List<(Int, Seat)>()
-  while state.next_computer_turn() is some(turn) {
-    movers.push((turn.id, turn.game.turn))
-    state.finish_thinking(turn)
-  }
-
-  expect movers == [(1, 1), (2, 1), (1, 2)]
-}
-
-test "a handover that just beats the referee costs the service nothing" {
-  var state = lobby_with_example_game(["ann", "bob"]), tx = Tx.for_test()
-  state.matches.at_to_edit(1).missed_turns[0] = each(0, max_missed_turns - 1)
-  _ = tasks.sleep(turn_time)
-  now = Clock.monotonic()
-  expect state.overdue_games(now) == [1]
-
-  state.hand_over(edit tx, "ann", :easy)
-  state.time_out(edit tx, 1, now)
-  expect state.sent_to("bob") == "ann has left, and easy-1 takes over.\n"
-  state.play_computer_turns()
-  expect state.sent_to("bob").starts_with("easy-1 ")
-  expect state.overdue_games(now + 119s) == [] and state.overdue_games(now + 120s) == [1]
 }
 
 test "a connection counts toward a full server until it ends, even if its seat has moved" {

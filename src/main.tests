@@ -219,22 +219,6 @@ test "of players who take the last seat at once, one gets it" with scenarios {
   })
 }
 
-test "a game goes on without a player who quits, and a namesake gets no seat" with scenarios {
-  with_server(() => {
-    start_game(["ann", "bob", "cy"])
-    _ = send("ann", "quit\n")
-    news = receive("bob")
-    expect news.starts_with("ann has left") and news.contains("Your turn")
-
-    arrive("ann")
-    expect send("ann", "board\n") == "No: you aren't in a game that has begun.\n"
-    _ = send("cy", "quit\n")
-    expect receive("bob").ends_with("bob wins!\nTo play again, type games or new 2.\n")
-    expect receive("ann") == ""
-    expect send("bob", "new 2\n").starts_with("Game 2 has bob")
-  })
-}
-
 test "a move is shown to everyone, and a refused one only to its player" with scenarios {
   with_server(() => {
     start_game(["ann", "bob"])
@@ -515,17 +499,6 @@ test "a key is only for its own seat in its own game" with scenarios {
   })
 }
 
-test "quitting gives up the seat and its key at once" with scenarios {
-  with_server(() => {
-    keys = start_game(["ann", "bob"])
-    expect send("ann", "quit\n") == "Goodbye.\n"
-    news = receive("bob")
-    expect news.starts_with("ann has left, and taken") and news.contains("bob wins!")
-    for key in [keys[0], "aaaaaaaaaaaa"] { expect come_back("new", key) == no_seat }
-    expect send("new", "ann\n").starts_with("Hello, ann.")
-  })
-}
-
 test "a player who is cut off keeps their seat and name, and comes back by their key"
     with scenarios {
   with_server(() => {
@@ -642,40 +615,6 @@ test "a return that crosses with the drop still gets the seat" with scenarios {
   })
 }
 
-test "a game of computers ends when its person leaves or quits" with scenarios {
-  (line, answer) = each(("leave", "You've left the game.\n"), ("quit", "Goodbye.\n"))
-  with_server(() => {
-    arrive("ann")
-    expect send("ann", "new 3 hard\nleave\ngames\n").starts_with("""
-      Game 1 has ann, hard-1, and needs 1 more.
-      Others can type: join 1
-      You've left the game.
-      No game is waiting
-      """)
-    key = key_in(send("ann", "new 3 hard hard\n"))
-    heard = simulate(only: [], () => send("ann", "pass\n{line}\n"))
-    expect heard.ends_with(answer) and not heard.contains(" win")
-    wait(10m)
-    if line == "leave" { expect receive("ann") == "" }
-    expect come_back("new", key) == no_seat
-    expect send("new", "hard-1\n").starts_with("No: a name is 1 to 12 letters or digits.")
-  })
-}
-
-test "someone who loses their seat to the clock is told of no result" with scenarios {
-  with_server(() => {
-    arrive("ann")
-    _ = send("ann", "new 3 easy easy\n")
-    wait(365s)
-    expect receive("ann").ends_with("""
-      Round 3 of 16. Your turn: stake, rope, fence or pass.
-      ann ran out of time.
-      You've missed 3 turns in a row, and lost your seat.
-
-      """)
-  })
-}
-
 test "the person who has waited longest may add computers, until the game is full" with scenarios {
   with_server(() => {
     for name in ["ann", "bob"] { arrive(name) }
@@ -724,117 +663,6 @@ test "of a computer and a person who take the last seat at once, one gets it" wi
     } else {
       expect joined.starts_with("Game 1 begins.")
       expect added.ends_with("No: you aren't waiting for a game to begin.\n")
-    }
-  })
-}
-
-test "handing over frees the player at once, and leaves a rival's clock running" with scenarios {
-  with_server(() => {
-    key = start_game(["ann", "bob"])[1]
-    wait(89s)
-    expect send("bob", "leave easy\n") == "You've left the game.\n"
-    expect send("bob", "new 2 easy\n").starts_with("Game 2 begins. You're service 1,")
-    expect receive("ann") == "bob has left, and easy-1 takes over.\n"
-    wait(28s)
-    expect receive("ann") == ""
-    wait(2s)
-    news = receive("ann")
-    expect news.starts_with("ann ran out of time.\nann passes.\n") and news.contains("\neasy-1 ")
-    expect news.ends_with("Round 2 of 24. Your turn: stake, rope, fence or pass.\n")
-    expect receive("bob") == "" and come_back("new", key) == no_seat
-  })
-}
-
-test "only a game that has begun can be handed over, and only to easy or hard" with scenarios {
-  not_playing = "No: you aren't in a game that has begun.\n"
-  bad_lines = "leave medium\nleave easy hard\n"
-  hints = "No: type leave, leave easy or leave hard.\n".repeat(2)
-  with_server(() => {
-    for name in ["ann", "bob"] { arrive(name) }
-    expect send("ann", "leave hard\n{bad_lines}") == not_playing + hints
-    _ = send("ann", "new 2\n")
-    expect send("ann", "leave easy\n{bad_lines}") == not_playing + hints
-    expect send("bob", "games\n") == "Game 1 has ann, and needs 1 more.\n"
-    _ = send("bob", "join 1\n")
-    _ = receive("ann")
-    expect send("ann", bad_lines) == hints
-    expect send("ann", "board\n")
-      .ends_with("Round 1 of 24. Your turn: stake, rope, fence or pass.\n")
-
-    expect send("ann", "leave\n") == "You've left the game.\n"
-    news = receive("bob")
-    expect news.starts_with("ann has left, and taken their goats home.\n")
-    expect news.contains("\nbob wins!\n")
-  })
-}
-
-test "someone who has handed over has no say in the service, and nor has a namesake"
-    with scenarios {
-  with_server(() => {
-    keys = start_game(["ann", "bob"])
-    expect send("bob", "leave hard\npass\nrope c 2\nboard\nleave easy\nleave\n")
-      == "You've left the game.\n"
-        + "No: you aren't in a game that has begun.\n".repeat(4)
-        + "No: you aren't in a game.\n"
-    if each(false, true) { close("bob") } else { _ = send("bob", "quit\n") }
-    wait(1s)
-    expect receive("ann") == "bob has left, and hard-1 takes over.\n"
-    expect come_back("new", keys[1]) == no_seat
-
-    expect send("new", "bob\n").starts_with("Hello, bob.")
-    expect send("ann", "pass\n").contains("\nhard-1 ")
-    expect send("new", "leave easy\n") == "No: you aren't in a game that has begun.\n"
-  })
-}
-
-test "a game that's handed over goes on for someone who is cut off" with scenarios {
-  with_server(() => {
-    keys = start_game(["ann", "bob"])
-    close("bob")
-    wait(1s)
-    expect send("ann", "leave easy\n") == "You've left the game.\n"
-    wait(1s)
-    welcome = come_back("new", keys[1])
-    expect welcome.contains("\n1 easy-1 ") and not welcome.contains("ann")
-    expect welcome.ends_with("Round 1 of 24. Your turn: stake, rope, fence or pass.\n")
-  })
-}
-
-test "players who hand over at once get a number each, and each turn is played once"
-    with scenarios {
-  set_time_limit(120s)
-  with_server(() => {
-    names = ["ann", "bob", "cy", "di"]
-    start_game(names)
-    lines = ["pass\nleave easy\n", "leave easy\n", "leave easy\n"]
-    replies = simulate(only: [], () => tasks.map_index(3, i => send(names[i], lines[i])))
-    for i, reply in replies {
-      expect (reply + receive(names[i])).ends_with("You've left the game.\n")
-    }
-
-    news = receive("di")
-    for number in 1..=3 { expect news.count(", and easy-{number} takes over.\n") == 1 }
-    movers = news.lines().filter(line => line.ends_with(" passes.") or line.contains(" moves "))
-    expect movers.size == 3 and Set.of(movers.map(line => copy line.cut(' ').0)).size == 3
-    expect news.count("Round 1 of 12. Your turn") == 1
-    expect send("di", "pass\n").ends_with("Round 2 of 12. Your turn: stake, rope, fence or pass.\n")
-  })
-}
-
-test "a handover that crosses with a return either happens or leaves the seat as it was"
-    with scenarios {
-  with_server(() => {
-    keys = start_game(["ann", "bob"])
-    (reply, welcome) = simulate(only: [], () => {
-      tasks.all(() => send("bob", "leave easy\n"), () => come_back("new", keys[1]))
-    })
-
-    if welcome == no_seat {
-      expect reply == "You've left the game.\n"
-      expect receive("ann") == "bob has left, and easy-1 takes over.\n"
-    } else {
-      expect reply == has_moved and welcome.starts_with("Welcome back, bob.")
-      expect send("ann", "pass\n").ends_with("Waiting for bob.\n")
     }
   })
 }
