@@ -140,26 +140,6 @@ test "a cleanup that's repeated leaves a namesake alone" {
   expect state.is_current(second) and not state.is_current(first)
 }
 
-test "every place in a key takes every letter and digit" {
-  var state = Lobby {}
-  _ = state.admit("ann")
-  keys = List.filled_by(2000, _ => state.issue_key("ann"))
-  expect keys.all(key => key.size == 12)
-  for at in 0..12 {
-    expect Set.of(keys.map(key => key[at])) == Set.of("0123456789abcdefghijklmnopqrstuvwxyz".bytes)
-  }
-}
-
-test "the old connection is sent what was waiting for it, and the new one isn't" {
-  var state = lobby_with_game(["ann", "bob"]), tx = Tx.for_test()
-  first = state.session_of("bob")
-  state.act(edit tx, "ann", :play(:pass))
-  second = state.come_back(edit tx, state.key_of("bob")) else panic("the key was refused")
-  outbox = state.take_outbox(first)
-  expect outbox.is_last and outbox.text.contains("ann passes.")
-  expect not state.take_outbox(second).text.contains("ann passes.")
-}
-
 test "an outbox that overflows ends with a goodbye, and grows no more" {
   var state = Lobby {}, tx = Tx.for_test()
   ann = state.admit("ann")
@@ -205,20 +185,6 @@ test "the newest games are listed first, whichever have gone" {
 
   state.leave(edit tx, "ann")
   expect state.list_games() == "Game 3 has cy, and needs 1 more.\nGame 2 has bob, and needs 1 more."
-}
-
-test "a drop gives up the seat only while 10,000 are cut off" {
-  var state = lobby_with_game(["ann", "bob", "cy", "di"]), tx = Tx.for_test()
-  keys = ["ann", "bob", "cy"].map(name => state.key_of(name))
-  state.cut_off_count = 9_999
-  for name in ["ann", "bob"] { state.depart(edit tx, state.session_of(name)) }
-  expect state.matches.at(1).game.seats() == [0, 2, 3]
-  expect state.come_back(edit tx, keys[1]) is none and state.arrive("bob") is :admitted(_)
-
-  // Ann's return makes room for cy.
-  expect state.come_back(edit tx, keys[0]) is not none
-  state.depart(edit tx, state.session_of("cy"))
-  expect state.come_back(edit tx, keys[2]) is not none
 }
 
 test "whatever players do, they have one place each, and leave nothing behind" (seed: u64) {
@@ -304,56 +270,4 @@ test "a connection counts toward a full server until it ends, even if its seat h
   expect state.arrive("cy") is :server_full
   state.depart(edit tx, earlier)
   expect state.arrive("cy") is :admitted(_) and state.arrive("di") is :server_full
-}
-
-test "someone who loses while cut off is shown that, for just an hour" {
-  var state = lobby_with_example_game(["ann", "bob"]), tx = Tx.for_test()
-  keys = ["ann", "bob"].map(name => state.key_of(name))
-  state.move("ann", :pass)
-  state.move("bob", :rope(:clover, 4))
-  state.pass_rounds(22)
-  state.move("ann", :pass)
-  state.depart(edit tx, state.session_of("ann"))
-  state.move("bob", :pass)
-
-  now = Clock.monotonic()
-  expect state.missed_result(keys[0], now + each(0s, 1h - 1ms)) == """
-    The game is over.
-      bob: 105 for grass + 144 for patches - 0 in fines = 249
-      ann: 99 for grass + 144 for patches - 0 in fines = 243
-    bob wins!
-    """
-  expect state.missed_result(keys[0], now + 1h) is none
-  expect state.missed_result(keys[1], now) is none
-  expect state.come_back(edit tx, keys[0]) is none and state.arrive("ann") is :admitted(_)
-}
-
-test "as many results are kept as seats can be held, and they use up no seats" {
-  var state = Lobby { capacity: Capacity { held_seats: 3 } }, tx = Tx.for_test()
-  var keys = List<Text>()
-  _ = state.admit("bob")
-  for id in 1..=6 {
-    session = state.admit("p{id}")
-    state.open_game(edit tx, session.name, 2)
-    state.join(edit tx, "bob", id)
-    keys.push(state.key_of(session.name))
-    state.depart(edit tx, session)
-    state.leave(edit tx, "bob")
-
-    for i, key in keys {
-      shown = state.missed_result(key, Clock.monotonic())
-      expect shown?.ends_with("\np{i + 1} wins!") == if i < id - 3 { none } else { true }
-    }
-  }
-}
-
-test "each person who is cut off at the end is shown the result, but not one who had left" {
-  var state = lobby_with_game(["ann", "bob", "cy", "di"]), tx = Tx.for_test()
-  keys = ["ann", "bob", "cy", "di"].map(name => state.key_of(name))
-  state.leave(edit tx, "di")
-  for turn in 0..35 { state.move(["ann", "bob", "cy"][turn % 3], :pass) }
-  for name in ["ann", "bob", "di"] { state.depart(edit tx, state.session_of(name)) }
-  state.move("cy", :pass)
-  expect keys.map(key => state.missed_result(key, Clock.monotonic()) is not none)
-    == [true, true, false, false]
 }

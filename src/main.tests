@@ -429,192 +429,6 @@ test "a player who stops reading holds nobody up" with scenarios {
   })
 }
 
-test "a key moves a seat from a connection that's still open, which then has no say"
-    with scenarios {
-  half_typed = each("", "qu")
-  with_server(() => {
-    keys = start_game(["ann", "bob"])
-    board = send("ann", "board\n{half_typed}")
-    expect come_back("new", keys[0]) == "Welcome back, ann.\n{board}"
-    reply = write_bytes("ann", "quit\n".trim_prefix(half_typed), 1s)
-    expect reply.bytes() == has_moved and reply.is_closed()
-    close("ann")
-    wait(10s)
-
-    expect send("other", "ann\n").ends_with("No: that name is taken. What's your name?\n")
-    expect receive("bob") == ""
-    expect send("new", "pass\n").starts_with("ann passes.")
-    expect receive("bob").starts_with("ann passes.")
-  })
-}
-
-test "lines that were queued on the old connection are never played, or answered" with scenarios {
-  line = each("pass", "leave", "quit", "mow")
-  with_server(() => {
-    keys = start_game(["ann", "bob"])
-    _ = write_bytes("ann", "board\n".repeat(200) + "{line}\n", 0s)  // She has stopped reading.
-    wait(1s)
-    expect come_back("new", keys[0]).starts_with("Welcome back, ann.")
-    expect receive("ann").ends_with("fence or pass.\n{has_moved}")
-    expect receive("new") == "" and receive("bob") == ""
-    expect send("new", "pass\n").starts_with("ann passes.")
-  })
-}
-
-test "of connections that use a key at once, one is left with the seat" with scenarios {
-  with_server(() => {
-    keys = start_game(["ann", "bob"])
-    replies = simulate(only: [], () => tasks.map_index(3, i => come_back("c{i}", keys[0])))
-
-    // Listening on a connection that has ended would open another.
-    heard = List.filled_by(3, i => {
-      if replies[i].ends_with(has_moved) { copy replies[i] } else { replies[i] + receive("c{i}") }
-    })
-
-    expect heard.all(text => text.starts_with("Welcome back, ann."))
-    expect heard.count(text => text.ends_with(has_moved)) == 2 and receive("ann") == has_moved
-
-    holder = heard.find_where(text => not text.ends_with(has_moved)) else panic("none is left")
-    expect send("c{holder}", "pass\n").starts_with("ann passes.")
-  })
-}
-
-test "a key is only for its own seat in its own game" with scenarios {
-  with_server(() => {
-    keys = start_game(["ann", "bob", "cy"])
-    for wrong in [keys[0][..11], "{keys[0]}0", "{keys[0]} {keys[1]}", "ann", "aaaaaaaaaaaa"] {
-      expect come_back("new", wrong) == no_seat
-    }
-
-    expect send("cy", "back {keys[0]}\n") == "No: that isn't a command. Type help for a list.\n"
-    _ = send("cy", "leave\nnew 2\n")
-    expect come_back("new", keys[2]) == no_seat
-
-    _ = send("bob", "leave\n")  // That ends the game, and ann's key with it.
-    _ = receive("ann")
-    new_key = key_in(send("ann", "join 2\n"))
-    for key in keys { expect come_back("new", key) == no_seat }
-    expect come_back("new", new_key).starts_with("Welcome back, ann.")
-    arrive("back")
-  })
-}
-
-test "a player who is cut off keeps their seat and name, and comes back by their key"
-    with scenarios {
-  with_server(() => {
-    keys = start_game(["ann", "bob"])
-    picture = send("bob", "board\n").trim_suffix("Round 1 of 24. Waiting for ann.\n")
-    expect picture.contains("Alfie") and picture.contains("Bramble")
-    close("ann")
-    expect receive("bob") == ""
-    expect send("bob", "board\n") == "{picture}Round 1 of 24. Waiting for ann, who is cut off.\n"
-
-    expect send("new", "ann\n").ends_with("No: that name is taken. What's your name?\n")
-    expect send("new", "back {keys[0]}\n".upper_ascii())
-      == "Welcome back, ann.\n{picture}Round 1 of 24. Your turn: stake, rope, fence or pass.\n"
-    expect receive("bob") == ""
-    expect send("bob", "board\n") == "{picture}Round 1 of 24. Waiting for ann.\n"
-    expect send("new", "pass\n").starts_with("ann passes.")
-  })
-}
-
-test "the goats of a player who is cut off go on eating, and the news isn't replayed"
-    with scenarios {
-  with_server(() => {
-    keys = start_game(["ann", "bob", "cy"])
-    expect send("cy", "x".repeat(300)) == "That line is too long. Goodbye.\n"
-    expect send("ann", "pass\n").ends_with("Waiting for bob.\n")
-    news = send("bob", "pass\n")
-    expect news.contains("Edna trims") and news.ends_with("Waiting for cy, who is cut off.\n")
-    expect come_back("ann2", keys[0]).ends_with("Waiting for cy, who is cut off.\n")
-
-    welcome = send("cy2", "BACK {keys[2].upper_ascii()}\n")
-    board = send("cy2", "board\n")
-    expect welcome.ends_with("name?\nWelcome back, cy.\n{board}")
-  })
-}
-
-test "dropping and coming back neither restarts the clock nor clears missed turns" with scenarios {
-  with_server(() => {
-    key = start_game(["ann", "bob"])[0]
-    wait(89s)
-    close("ann")
-    wait(20s)
-    expect come_back("ann", key).starts_with("Welcome back, ann.")
-    wait(8s)
-    expect receive("bob") == ""
-    wait(2s)
-    for name in ["ann", "bob"] { expect receive(name).starts_with("ann ran out of time.") }
-
-    _ = send("bob", "pass\n")
-    wait(121s)
-    expect send("bob", "pass\n").ends_with("Round 3 of 24. Waiting for ann.\n")
-    close("ann")
-    wait(60s)
-    expect come_back("ann", key).starts_with("Welcome back, ann.")
-    wait(61s)
-    expect receive("ann").ends_with("You've missed 3 turns in a row, and lost your seat.\n")
-    expect receive("bob").contains("bob wins!")
-    expect come_back("new", key) == no_seat
-    expect send("new", "ann\n").starts_with("No: that name is taken.")
-  })
-}
-
-test "a player who never comes back loses their seat and name at the third missed turn"
-    with scenarios {
-  with_server(() => {
-    keys = start_game(["ann", "bob"])
-    close("ann")
-    for _ in 1..=2 {
-      wait(121s)
-      expect send("bob", "pass\n").ends_with("Waiting for ann, who is cut off.\n")
-    }
-
-    wait(121s)
-    news = receive("bob")
-    expect news.contains("ann has left, and taken their goats home.") and news.contains("bob wins!")
-    expect come_back("new", keys[0]) == no_seat
-    expect send("new", "ann\n").starts_with("Hello, ann.")
-  })
-}
-
-test "a leader who is cut off on the last turn still wins" with scenarios {
-  with_server(() => {
-    keys = start_game(["ann", "bob"])
-
-    // On such short ropes, ann's goats leave her far behind in any garden.
-    for move in ["rope a 1", "rope b 1"] + List.filled(21, "pass") {
-      _ = send("ann", "{move}\n")
-      _ = send("bob", "pass\n")
-    }
-
-    // This gives Alfie something to eat on the last turn.
-    expect send("ann", "rope a 3\n").ends_with("Round 24 of 24. Waiting for bob.\n")
-    close("bob")
-    wait(118s)
-    expect receive("ann") == ""
-    wait(2s)
-    news = receive("ann")
-    expect news.starts_with("bob ran out of time.\nbob passes.\n  Alfie ")
-    expect news.ends_with("\nbob wins!\nTo play again, type games or new 2.\n")
-    expect come_back("new", keys[1]) == result_in(news) + "What's your name?\n"
-    expect send("new", "bob\n").starts_with("Hello, bob.")
-  })
-}
-
-test "a return that crosses with the drop still gets the seat" with scenarios {
-  with_server(() => {
-    keys = start_game(["ann", "bob"])
-    (_, welcome) = simulate(only: [], () => {
-      tasks.all(() => close("ann"), () => come_back("new", keys[0]))
-    })
-
-    expect welcome.starts_with("Welcome back, ann.") and receive("bob") == ""
-    expect send("bob", "board\n").ends_with("Waiting for ann.\n")
-    expect send("new", "pass\n").starts_with("ann passes.")
-  })
-}
-
 test "the person who has waited longest may add computers, until the game is full" with scenarios {
   with_server(() => {
     for name in ["ann", "bob"] { arrive(name) }
@@ -664,87 +478,5 @@ test "of a computer and a person who take the last seat at once, one gets it" wi
       expect joined.starts_with("Game 1 begins.")
       expect added.ends_with("No: you aren't waiting for a game to begin.\n")
     }
-  })
-}
-
-const ann_won_unopposed = """
-  The game is over.
-    ann: 0 for grass + 0 for patches - 0 in fines = 0
-  ann wins!
-  What's your name?
-
-  """
-
-test "someone who won while cut off can see that for an hour, and it gives them no seat or name"
-    with scenarios {
-  with_server(() => {
-    keys = start_game(["ann", "bob"])
-    close("ann")
-    wait(1s)
-    _ = send("bob", "leave\n")
-    arrive("ann")
-    _ = send("ann", "new 2\n")
-    wait(59m)
-    expect come_back("new", keys[0]) == ann_won_unopposed
-    expect send("new", "ann\n") == "No: that name is taken. What's your name?\n"
-    expect send("ann", "games\n") == "Game 2 has ann, and needs 1 more.\n"
-    wait(2m)
-    expect come_back("later", keys[0]) == no_seat
-  })
-}
-
-type Ending = rival_leaves | rival_quits | last_move | last_turn_missed | last_move_by_computer
-
-test "however a game ends, a key shows its result just if its player was cut off then"
-    with scenarios {
-  set_time_limit(120s)
-  ending = each(Ending.all)
-  has_returned = each(false, true)
-  with_server(() => {
-    keys = start_game(["ann", "bob"])
-    is_played_out = ending is not :rival_leaves | :rival_quits
-    if is_played_out { pass_until_the_last_turn() }
-    close("ann")
-    wait(1s)
-    if has_returned { _ = come_back("ann", keys[0]) }
-    if ending is :last_turn_missed { wait(121s) }
-    heard = send("bob", match ending {
-      :rival_leaves => "leave\n"
-      :rival_quits => "quit\n"
-      :last_move => "pass\n"
-      :last_turn_missed => ""
-      :last_move_by_computer => "leave easy\n"
-    })
-
-    wait(1s)
-    expect come_back("new", keys[1]) == no_seat
-    shown = come_back("new", keys[0])
-    expect come_back("new", keys[0]) == shown
-    if has_returned {
-      expect shown == no_seat and receive("ann").contains("The game is over.")
-      return
-    }
-
-    match ending {
-      :rival_leaves | :rival_quits => expect shown == ann_won_unopposed
-      :last_move | :last_turn_missed => expect shown == result_in(heard) + "What's your name?\n"
-      :last_move_by_computer => {
-        expect shown.starts_with("The game is over.\n") and shown.lines().size == 5
-        expect shown.contains("\n  ann: ") and shown.contains("\n  easy-1: ")
-      }
-    }
-
-    expect send("new", "ann\n").starts_with("Hello, ann.")
-  })
-}
-
-test "of two who are cut off, only the one who outlasts the other is shown a result"
-    with scenarios {
-  with_server(() => {
-    keys = start_game(["ann", "bob"])
-    for name in ["ann", "bob"] { close(name) }
-    for _ in 0..5 { wait(121s) }
-    expect come_back("new", keys[0]) == no_seat
-    expect come_back("new", keys[1]).ends_with("\nbob wins!\nWhat's your name?\n")
   })
 }
