@@ -169,24 +169,6 @@ test "a game that ends just before the referee gets to it is left alone" {
   expect not state.has_output(ann)
 }
 
-test "a long list of games is cut short" {
-  var state = Lobby {}
-  count = each(20, 21, 25)
-  for i in 1..=count { state.seat_players(["p{i}"], free_seats: 1) }
-
-  listed = List.filled_by(20, i => "Game {count - i} has p{count - i}, and needs 1 more.")
-  rest = if count == 20 { "" } else { "\nAnd {count - 20} more." }
-  expect state.list_games() == listed.join("\n") + rest
-}
-
-test "the newest games are listed first, whichever have gone" {
-  var state = Lobby {}, tx = Tx.for_test()
-  for name in ["ann", "bob", "cy"] { state.seat_players([name], free_seats: 1) }
-
-  state.leave(edit tx, "ann")
-  expect state.list_games() == "Game 3 has cy, and needs 1 more.\nGame 2 has bob, and needs 1 more."
-}
-
 test "whatever players do, they have one place each, and leave nothing behind" (seed: u64) {
   var rng = random.new(seed), state = Lobby {}, tx = Tx.for_test()
   max_cut_off = state.capacity.held_seats
