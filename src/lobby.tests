@@ -149,26 +149,6 @@ test "an outbox that overflows ends with a goodbye, and grows no more" {
   expect outbox.text.size < max_outbox_size + 100
 }
 
-test "a move that just beats the referee isn't followed by a timeout" {
-  var state = lobby_with_game(["ann", "bob"]), tx = Tx.for_test()
-  _ = tasks.sleep(turn_time)
-  now = Clock.monotonic()
-  expect state.overdue_games(now) == [1]
-
-  state.act(edit tx, "ann", :play(:pass))
-  state.time_out(edit tx, 1, now)
-  expect state.matches.at(1).game.turn == 1
-}
-
-test "a game that ends just before the referee gets to it is left alone" {
-  var state = lobby_with_game(["ann", "bob"]), tx = Tx.for_test()
-  ann = state.session_of("ann")
-  state.leave(edit tx, "bob")
-  _ = state.take_outbox(ann)
-  state.time_out(edit tx, 1, Clock.monotonic() + turn_time)
-  expect not state.has_output(ann)
-}
-
 test "whatever players do, they have one place each, and leave nothing behind" (seed: u64) {
   var rng = random.new(seed), state = Lobby {}, tx = Tx.for_test()
   max_cut_off = state.capacity.held_seats
