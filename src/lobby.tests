@@ -1,3 +1,4 @@
+// The tests of the lobby as a whole. Those of its parts see these helpers too.
 import random
 import ./game { example_game }
 
