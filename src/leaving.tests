@@ -1,7 +1,8 @@
 // Leaving, quitting and handing over. The tests of a held seat are in returning.tests.
 import server/scenarios { close, wait }
 import ./main {
-  arrive, come_back, has_moved, key_in, no_seat, receive, send, start_game, with_server,
+  arrive, come_back, has_moved, key_in, no_seat, receive, send, start_game, with_example_garden,
+  with_server,
 }
 import ./squares { square }
 
@@ -37,6 +38,30 @@ test "quitting doesn't wait for the connection to end" {
   key = state.key_of("ann")
   state.quit(edit tx, "ann")
   expect state.matches.at(1).game.seats() == [1, 2] and state.come_back(edit tx, key) is none
+}
+
+test "leaving on the very last turn ends the game, and no goat eats again" with scenarios {
+  with_example_garden(() => {
+    names = ["ann", "bob", "cy"]
+    start_game(names)
+    _ = send("ann", "rope alfie 2\n")
+    for turn in 1..47 { _ = send(names[turn % 3], "pass\n") }
+    for name in names { _ = receive(name) }
+
+    expect send("cy", "leave\n") + receive("cy") == "You've left the game.\n"
+    news = receive("ann")
+    expect news.starts_with("cy has left, and taken their goats home.\n\n")
+    expect news.count("Coins Panels") == 1 and not news.contains(" trims ")
+    expect news.ends_with("""
+      The game is over.
+        ann: 105 for grass + 144 for patches - 0 in fines = 249
+        bob: 99 for grass + 144 for patches - 0 in fines = 243
+      ann wins!
+      To play again, type games or new 2.
+
+      """)
+    expect receive("bob") == news
+  })
 }
 
 test "a game of computers ends when its person leaves or quits" with scenarios {

@@ -30,11 +30,25 @@ fn lobby_with_game(seats: [Str]) -> Lobby {
   state
 }
 
+// Moves game 1, which has just begun, to the garden of the examples.
+fn Lobby.use_example_garden(edit self) {
+  names = @matches.at(1).game.services.map(service => service.name)
+  @matches.at_to_edit(1).game = example_game(names)
+}
+
+// Does that beside a running server, before a scene can send its next line.
+pub fn use_example_garden_once_begun() {
+  while tasks.sleep(50ms) is :woke {
+    if shared_state.read(Shared, state => state.matches.has(1)) {
+      return shared_state.change(Shared, (state, _) => state.use_example_garden())
+    }
+  }
+}
+
 // Like lobby_with_game, but in the garden of the examples, and with nothing left to read.
 fn lobby_with_example_game(seats: [Str]) -> Lobby {
   var state = lobby_with_game(seats)
-  names = state.matches.at(1).game.services.map(service => service.name)
-  state.matches.at_to_edit(1).game = example_game(names)
+  state.use_example_garden()
   for name in state.players.keys() { _ = state.sent_to(name) }
   state
 }

@@ -70,17 +70,21 @@ fn main() {
   }
 
   with Shared = lobby.new(Capacity(memory, talk.options.effective_max_connections())) {
-    has_listened = listener.serve(
-      address.host,
-      address.port,
-      talk.options,
-      port => Console.line("listening on {address.line_with_port(port)}"),
-      connection => talk.handle_connection(edit connection),
-      talk.send_goodbye,
-      background: () => {
-        _ = tasks.all(referee.keep_time, computer_workers.play_turns)
-      },
-    )
-    if not has_listened { tasks.quit(1) }
+    serve(address)
   }
+}
+
+fn serve(address: net.Address) {
+  has_listened = listener.serve(
+    address.host,
+    address.port,
+    talk.options,
+    port => Console.line("listening on {address.line_with_port(port)}"),
+    connection => talk.handle_connection(edit connection),
+    talk.send_goodbye,
+    background: () => {
+      _ = tasks.all(referee.keep_time, computer_workers.play_turns)
+    },
+  )
+  if not has_listened { tasks.quit(1) }
 }

@@ -9,6 +9,20 @@ pub fn with_server(scenario: fn()) {
   scenarios.run(main, settings: ["--listen", "127.0.0.1:8090"], scenario)
 }
 
+// Like with_server, but game 1 is played in the garden of the examples.
+pub fn with_example_garden(scenario: fn()) {
+  scenarios.run(serve_example_garden, settings: ["--listen", "127.0.0.1:8090"], scenario)
+}
+
+fn serve_example_garden() -> u8 {
+  Options { listen: address } = cli.read<Options>("goats") catch _ { return 2 }
+  with Shared = lobby.new() {
+    _ = tasks.all(() => serve(address), lobby.use_example_garden_once_begun)
+  }
+
+  0
+}
+
 // Sends text on the named connection, which stays open, and returns what arrives within a second.
 pub fn send(connection: Str, text: Str) -> Text {
   write_bytes(connection, text, 1s).bytes().utf8_lossy()

@@ -2,7 +2,7 @@
 import server/scenarios { close, wait, write_bytes }
 import ./main {
   arrive, come_back, has_moved, key_in, no_seat, pass_until_the_last_turn, receive, result_in, send,
-  start_game, with_server,
+  start_game, with_example_garden, with_server,
 }
 
 const ann_won_unopposed = """
@@ -252,6 +252,45 @@ test "someone who won while cut off can see that for an hour, and it gives them 
     expect send("ann", "games\n") == "Game 2 has ann, and needs 1 more.\n"
     wait(2m)
     expect come_back("later", keys[0]) == no_seat
+  })
+}
+
+test "someone who shares the win while cut off is shown that" with scenarios {
+  with_example_garden(() => {
+    keys = start_game(["ann", "bob"])
+    pass_until_the_last_turn()
+    close("ann")
+    wait(1s)
+    _ = send("bob", "pass\n")
+    expect come_back("new", keys[0]) == """
+      The game is over.
+        ann: 99 for grass + 144 for patches - 0 in fines = 243
+        bob: 99 for grass + 144 for patches - 0 in fines = 243
+      ann and bob share the win!
+      What's your name?
+
+      """
+  })
+}
+
+test "a result is kept from a game that ends with nobody connected" with scenarios {
+  with_example_garden(() => {
+    arrive("ann")
+    key = key_in(send("ann", "new 2 easy\n"))
+    for round in 2..=24 {
+      expect send("ann", "pass\n").contains("Round {round} of 24. Your turn")
+    }
+
+    close("ann")
+    wait(3m)
+    expect come_back("new", key) == """
+      The game is over.
+        easy-1: 202 for grass + 80 for patches - 0 in fines = 282
+        ann: 97 for grass + 144 for patches - 0 in fines = 241
+      easy-1 wins!
+      What's your name?
+
+      """
   })
 }
 
