@@ -5,6 +5,14 @@ import server/scenarios { write_bytes }
 pub const has_moved = "Your seat has moved to another connection. Goodbye.\n"
 pub const no_seat = "No: no seat is held for that key. What's your name?\n"
 
+pub const ann_won_unopposed = """
+  The game is over.
+    ann: 0 for grass + 0 for patches - 0 in fines = 0
+  ann wins!
+  What's your name?
+
+  """
+
 pub fn with_server(scenario: fn()) {
   scenarios.run(main, settings: ["--listen", "127.0.0.1:8090"], scenario)
 }

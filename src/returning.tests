@@ -1,17 +1,9 @@
 // Being cut off, coming back by a key, and seeing a result that was missed.
 import server/scenarios { close, wait, write_bytes }
 import ./main {
-  arrive, come_back, has_moved, key_in, no_seat, pass_until_the_last_turn, receive, result_in, send,
-  start_game, with_example_garden, with_server,
+  ann_won_unopposed, arrive, come_back, has_moved, key_in, no_seat, pass_until_the_last_turn,
+  receive, result_in, send, start_game, with_example_garden, with_server,
 }
-
-const ann_won_unopposed = """
-  The game is over.
-    ann: 0 for grass + 0 for patches - 0 in fines = 0
-  ann wins!
-  What's your name?
-
-  """
 
 type Ending = rival_leaves | rival_quits | last_move | last_turn_missed | last_move_by_computer
 

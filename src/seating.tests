@@ -18,6 +18,20 @@ test "a game is listed until it's full, and then it begins" with scenarios {
   })
 }
 
+test "a refused new uses no number, and its form is checked first" with scenarios {
+  with_server(() => {
+    _ = seat_players(["ann"], free_seats: 2)
+    expect send("ann", "new 2\njoin 9\n")
+      == "No: you're in a game already. Type leave first.\n".repeat(2)
+    expect send("ann", "new 2 easy hard\n") == "No: a game for 2 has room for 1 computer.\n"
+    _ = receive("bob")
+    expect send("bob", "new 2 easy hard\n")
+      == "No: a name is 1 to 12 letters or digits. What's your name?\n"
+    arrive("bob")
+    expect send("bob", "new 2\n") == "Game 2 has bob, and needs 1 more.\nOthers can type: join 2\n"
+  })
+}
+
 test "idle games don't hide a new one" with scenarios {
   with_server(() => {
     for id in 1..=21 {

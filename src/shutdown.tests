@@ -1,7 +1,8 @@
 import tasks
-import server/scenarios { checkpoint, send_sigterm, wait, write_bytes }
+import server/scenarios { checkpoint, close, send_sigterm, wait, write_bytes }
 import ./main {
-  arrive, pass_until_the_last_turn, receive, seat_players, send, start_game, with_server,
+  ann_won_unopposed, arrive, pass_until_the_last_turn, receive, seat_players, send, start_game,
+  with_server,
 }
 
 const shutting_down = "The server is shutting down. Goodbye.\n"
@@ -74,6 +75,41 @@ test "whatever is typed during a shutdown, those still in a game are told only o
     _ = seat_players(["ann", "bob"], free_seats: if has_begun { 0 } else { 1 })
     expect finish_during_shutdown("ann", line) == answer
     expect receive("bob") == shutting_down
+  })
+}
+
+test "a line that isn't a command is skipped during a shutdown, so a player can still quit"
+    with scenarios {
+  with_server(() => {
+    start_game(["ann", "bob"])
+    expect finish_during_shutdown("ann", "mow\nquit") == "Goodbye.\n"
+  })
+}
+
+test "those with no seat get their usual answers during a shutdown, and a missed result too"
+    with scenarios {
+  with_server(() => {
+    keys = start_game(["ann", "bob"])
+    close("ann")
+    wait(1s)
+    _ = send("bob", "leave\n")
+    for name in ["cy", "di"] { arrive(name) }
+    no_games = "No game is waiting for players. Type new 2, new 3 or new 4.\n"
+      + "To play the computer, type new 2 easy.\n"
+    exchanges: List<(Text, Text, Text)> = [
+      ("bob", "games", no_games),
+      ("cy", "leave", "No: you aren't in a game.\n"),
+      ("di", "mow", "No: that isn't a command. Type help for a list.\n"),
+      ("winner", "back {keys[0]}", ann_won_unopposed),
+      ("stranger", "back aaaaaaaaaaaa", ""),
+    ]
+    for (connection, line, _) in exchanges { _ = send(connection, line[..1]) }
+    (_, replies) = tasks.all(send_sigterm, () => {
+      wait(300ms)
+      tasks.map(exchanges, ((connection, line, _)) => send(connection, "{line[1..]}\n"))
+    })
+
+    expect replies == exchanges.map(((_, _, answer)) => answer + shutting_down)
   })
 }
 
