@@ -22,7 +22,7 @@ def play_behind_abandoned_games():
     for _ in range(3):
         assert "\neasy-1 " in get_the_turn_within_a_second(ann, "pass")
 
-    ann.socket.sendall(b"pass\n")
+    ann.send("pass")
     ann.drop()
     time.sleep(2)
     assert "Round 5 of 24." in get_the_turn_within_a_second(Client(), f"back {key}")

@@ -1,10 +1,15 @@
-"""Starts the built server for a script, and talks to it one connection at a time."""
+"""Starts the built server for a script, and talks to it.
+
+A Client waits for each answer, so those that play at once each need a thread.
+"""
+import concurrent.futures
 import contextlib
 import os
 import re
 import socket
 import subprocess
 import tempfile
+import threading
 
 PORT = int(os.environ["PORT"])
 COMMAND = [os.environ["PROGRAM"], "--listen", f"127.0.0.1:{PORT}"]
@@ -30,29 +35,56 @@ def running_server(**settings):
                 assert b"panic" not in line, line
 
 
+@contextlib.contextmanager
+def time_limit(server, seconds):
+    """Kills the server if the block takes too long, which fails every client that's waiting."""
+    timer = threading.Timer(seconds, server.kill)
+    timer.start()
+    try:
+        yield
+    finally:
+        assert timer.is_alive(), f"it took over {seconds} seconds"
+        timer.cancel()
+
+
+def in_thread(function, *arguments):
+    """Starts the call, and returns its future. Ask for the result, or a failure goes unnoticed."""
+    pool = concurrent.futures.ThreadPoolExecutor(1)
+    future = pool.submit(function, *arguments)
+    pool.shutdown(wait=False)
+    return future
+
+
 class Client:
-    def __init__(self):
-        self.socket = socket.create_connection(("127.0.0.1", PORT), 30)
-        self.lines = self.socket.makefile(encoding="ascii")
+    def __init__(self, timeout=30):
+        self.socket = socket.create_connection(("127.0.0.1", PORT), timeout)
+        self.lines = self.socket.makefile(encoding="ascii", newline="\n")
         self.greeting = self.lines.readline()
 
     def read_until(self, *markers):
         """Returns the lines up to and including the first that has one of the markers."""
         heard = ""
         for line in self.lines:
+            assert len(line) <= 81, line
             heard += line
             if any(marker in line for marker in markers):
                 return heard
         raise AssertionError(f"the server hung up after {heard[-200:]}")
 
-    def ask(self, text, *markers):
+    def send(self, text):
         self.socket.sendall(f"{text}\n".encode())
+
+    def ask(self, text, *markers):
+        self.send(text)
         return self.read_until(*markers)
 
     def drop(self):
         """Returns once the server has seen the connection end."""
         self.socket.shutdown(socket.SHUT_WR)
         self.lines.read()
+        self.close()
+
+    def close(self):
         self.lines.close()
         self.socket.close()
 
