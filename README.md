@@ -212,7 +212,7 @@ search of every path, and a computer's choice with a plain model of its rules. O
 test/many_games.py plays fifty games at once, and test/held_seats.py cuts off 10,000 players and
 then one more. test/busy_computers.py times a hard computer on a quiet server, including one that's
 just been handed a service, and other people's answers while 300 hard computers play.
-test/small_server.py and test/abandoned_games.py abandon thousands of games with little memory.
+test/flood_of_drops.py and test/whole_game_among_strangers.py abandon thousands of games with little memory.
 test/full_server.py fills the connections, and test/abandoned_computers.py times a computer behind
 9,000 abandoned games.
 

@@ -8,13 +8,19 @@ FULL = "The server is full. Try again later.\n"
 NO_SEAT = "No: no seat is held for that key. What's your name?\n"
 
 
+def fill_with_strangers(count):
+    """They give names, and stay for as long as the caller keeps the list."""
+    strangers = []
+    for number in range(1, count + 1):
+        strangers.append(Client())
+        assert strangers[-1].ask(f"s{number}", "\n").startswith("Hello")
+    return strangers
+
+
 def come_back_past_strangers():
     (ann, bob), keys = start_game("ann", "bob")
     ann.drop()
-    strangers = []
-    for number in range(1, 230):
-        strangers.append(Client())
-        assert strangers[-1].ask(f"s{number}", "\n").startswith("Hello")
+    strangers = fill_with_strangers(229)
     last = Client()
     assert last.ask("s230", "\n") == FULL and last.lines.read() == ""
 
@@ -23,6 +29,28 @@ def come_back_past_strangers():
     assert ann.ask(f"back {keys[0]}", "No: ", "Your turn").startswith("Welcome back, ann.\n")
     assert Client().ask(f"back {keys[1]}", "\n") == "Welcome back, bob.\n"
     assert bob.lines.read() == "Your seat has moved to another connection. Goodbye.\n"
+
+
+def see_a_result_past_strangers():
+    (ann, bob), (key, _) = start_game("ann", "bob")
+    ann.drop()
+    bob.ask("leave", "You've left the game.")
+    strangers = fill_with_strangers(27)
+
+    caller = Client()
+    assert caller.ask(f"back {key}".upper(), "name?") == (
+        "The game is over.\n"
+        "  ann: 0 for grass + 0 for patches - 0 in fines = 0\n"
+        "ann wins!\n"
+        "What's your name?\n"
+    )
+    for client, line, answer in [
+        (caller, "ann", FULL),
+        (Client(), "quit", "Goodbye.\n"),
+        (bob, "quit", "Goodbye.\n"),
+    ]:
+        assert client.ask(line, "\n") == answer and client.lines.read() == ""
+    assert Client().ask("ann", "\n").startswith("Hello, ann.")
 
 
 def count_free_connections():
@@ -67,6 +95,8 @@ def come_and_go(rng):
 
 with running_server(STET_MEMORY="256M"):
     come_back_past_strangers()
+with running_server(STET_MEMORY="32M"):
+    see_a_result_past_strangers()
 for megabytes in [32, 39, 40, 41, 100]:
     with running_server(STET_MEMORY=f"{megabytes}M"):
         come_and_go(random.Random(megabytes))

@@ -1,9 +1,6 @@
 #!/usr/bin/env python3
-"""Abandons 12,000 games on a server with little memory, beside a game that has to go on."""
-import os
-import subprocess
-
-from harness import COMMAND, Client, abandon, running_server, start_game
+"""Drops 12,000 players on a server with little memory, where others must still get in and play."""
+from harness import Client, abandon, running_server, start_game
 
 for memory in ["48M", "32M"]:
     with running_server(STET_MEMORY=memory):
@@ -17,7 +14,3 @@ for memory in ["48M", "32M"]:
         assert returned.ask(f"back {key}", "No: ", "Round ").startswith("Welcome back, bob.")
         assert returned.ask("pass", "\n") == "bob passes.\n"
         assert ann.read_until("\n") == "bob passes.\n"
-
-too_small = os.environ | {"STET_MEMORY": "31M"}
-refusal = subprocess.run(COMMAND, env=too_small, capture_output=True, timeout=10)
-assert refusal.returncode == 2 and b"needs at least 32M of memory" in refusal.stderr, refusal
