@@ -56,7 +56,7 @@ pub fn Lobby.play_for_computer(edit self, edit tx: Tx, turn: ComputerTurn, move:
   @play(edit tx, turn.id, turn.game.turn, move) catch _ { panic("a computer's move was refused") }
 }
 
-// Call this whenever one of a game's people drops, comes back or gives up their seat.
+// Who is connected to a game that goes on changes only in `set_connection` and `see_off`.
 fn Lobby.update_attendance(edit self, id: Int) {
   @computer_turns.set_attended(id, @is_attended(id))
 }

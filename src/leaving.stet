@@ -1,4 +1,8 @@
 // What happens when someone goes, for good or for a while, and when a game is over.
+//
+// Whoever gives up a seat in a game that has begun goes through `see_off`, and whoever drops from a
+// held seat or returns to it, through `set_connection`. A game with a result ends in
+// `finish_match`.
 part of lobby
 
 pub fn Lobby.leave(edit self, edit tx: Tx, name: Str) fails Refused {
@@ -54,13 +58,19 @@ pub fn Lobby.depart(edit self, edit tx: Tx, session: Session) {
 
   place = @players.at(session.name).place
   if place is :playing(id, _) and @cut_off_count < @capacity.held_seats {
-    @players.at_to_edit(session.name).session_id = none
-    @cut_off_count += 1
-    @update_attendance(id)
+    @set_connection(id, session.name, none)
   } else {
     @vacate(edit tx, session.name, place)
     @players.remove(session.name)
   }
+}
+
+// Gives a person in game `id` a new connection, or with none, cuts them off.
+fn Lobby.set_connection(edit self, id: Int, name: Str, session_id: Int?) {
+  if @is_cut_off(name) { @cut_off_count -= 1 }
+  if session_id is none { @cut_off_count += 1 }
+  @players.at_to_edit(name).session_id = session_id
+  @update_attendance(id)
 }
 
 // The player leaves, and a computer carries on with their service.
@@ -106,14 +116,11 @@ pub fn Lobby.hand_over(edit self, edit tx: Tx, name: Str, level: Level) fails Re
   under_way.levels[seat] = level
   was_their_turn = under_way.game.turn == seat
 
-  @unseat(name)
   @tell(edit tx, name, "You've left the game.")
-  if @matches.at(id).people().is_empty() { return @end_match(id) }
-  @update_attendance(id)
-  @announce(edit tx, id, "{name} has left, and {successor} takes over.")
+  has_people = @see_off(edit tx, id, name, "{name} has left, and {successor} takes over.")
 
   // If the turn is another computer's, the game is already in line or being thought about.
-  if was_their_turn { @queue_computer_turn(edit tx, id) }
+  if has_people and was_their_turn { @queue_computer_turn(edit tx, id) }
 }
 
 // The seat is now a computer's, and may have a new name. The garden, which holds everyone's coins,
@@ -136,6 +143,7 @@ spec fn is_handed_over(before: Match, after: Match, seat: Seat, level: Level) ->
     }
 }
 
+// Gives up whatever seat the player has.
 fn Lobby.vacate(edit self, edit tx: Tx, name: Str, place: Place) {
   // No waiting game outlasts its last person.
   claim if place is :waiting(id) and @open_games.get(id) is some(open) {
@@ -153,6 +161,7 @@ fn Lobby.vacate(edit self, edit tx: Tx, name: Str, place: Place) {
   }
 }
 
+// The service takes its goats home, which ends the game if it had the last turn or just one rival.
 fn Lobby.withdraw(edit self, edit tx: Tx, id: Int, seat: Seat) {
   claim before Game.withdraw(left, leaver) {
     (old @matches).get(id)?.game == left and leaver == seat
@@ -169,11 +178,37 @@ fn Lobby.withdraw(edit self, edit tx: Tx, id: Int, seat: Seat) {
   name = copy game.services[seat].name
   is_over = game.is_over()
 
+  has_people = @see_off(edit tx, id, name, "{name} has left, and taken their goats home.")
+  if not has_people { return }
+  if is_over { @finish_match(edit tx, id) } else if was_their_turn { @begin_turn(edit tx, id) }
+}
+
+// Unseats a person whose service has just been withdrawn or handed over, and tells the others the
+// news. If there are none, the game ends with no result, and this returns false.
+fn Lobby.see_off(edit self, edit tx: Tx, id: Int, name: Str, news: Str) -> Bool {
   @unseat(name)
-  if @matches.at(id).people().is_empty() { return @end_match(id) }
+  if @matches.at(id).people().is_empty() {
+    @remove_match(id)
+    return false
+  }
+
   @update_attendance(id)
-  @announce(edit tx, id, "{name} has left, and taken their goats home.")
-  if was_their_turn or is_over { @begin_turn(edit tx, id) }
+  @announce(edit tx, id, news)
+  true
+}
+
+// Ends a game that's over. Its people are shown the result, or it's kept for those who are cut off.
+fn Lobby.finish_match(edit self, edit tx: Tx, id: Int) {
+  @show_board(edit tx, id)
+  finished = copy @matches.at(id)
+  for seat in finished.people() {
+    name = finished.game.services[seat].name
+    @tell(edit tx, name, "To play again, type games or new 2.")
+    if @is_cut_off(name) { @keep_result(name, finished.game) }
+    @unseat(name)
+  }
+
+  @remove_match(id)
 }
 
 fn Lobby.keep_result(edit self, name: Str, game: Game) {
@@ -194,7 +229,7 @@ fn Lobby.unseat(edit self, name: Str) {
   }
 }
 
-fn Lobby.end_match(edit self, id: Int) {
+fn Lobby.remove_match(edit self, id: Int) {
   @matches.remove(id)
   @computer_turns.remove(id)
 }

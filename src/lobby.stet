@@ -116,7 +116,7 @@ pub fn Lobby.tell(edit self, edit tx: Tx, name: Str, text: Str) {
   tx.wake_all(output_for(session_id))
 }
 
-// Ends a player's connection, once they've been sent what's waiting.
+// Ends a player's connection, if they have one, once they've been sent what's waiting.
 pub fn Lobby.dismiss(edit self, edit tx: Tx, name: Str, farewell: Str) {
   @tell(edit tx, name, farewell)
   if @players.at(name).session_id is some(id) { @outboxes.at_to_edit(id).is_last = true }

@@ -100,8 +100,9 @@ fn Lobby.play(edit self, edit tx: Tx, id: Int, seat: Seat, move: Move) {
   edit game = @matches.at_to_edit(id).game
   outcome = game.play(seat, move)
   news = report.turn(game, seat, move, outcome)
+  is_over = game.is_over()
   @announce(edit tx, id, news)
-  @begin_turn(edit tx, id)
+  if is_over { @finish_match(edit tx, id) } else { @begin_turn(edit tx, id) }
 }
 
 pub fn Lobby.overdue_games(self, now: MonotonicTime) -> List<Int> {
@@ -148,8 +149,7 @@ spec fn Lobby.is_late(self, id: Int, seat: Seat, now: MonotonicTime) -> Bool {
     and under_way.levels[seat] is none
 }
 
-// A computer's turn just joins the line. Otherwise this starts the clock and shows everyone the
-// board, and if the game is over, that ends it.
+// A computer's turn just joins the line. A person's starts the clock, and everyone sees the board.
 fn Lobby.begin_turn(edit self, edit tx: Tx, id: Int) {
   // A game that goes on is left as it was, with the same people.
   claim if @matches.get(id) is some(now) {
@@ -159,6 +159,10 @@ fn Lobby.begin_turn(edit self, edit tx: Tx, id: Int) {
   if @is_waiting_for_computer(id) { return @queue_computer_turn(edit tx, id) }
 
   @matches.at_to_edit(id).deadline = Clock.monotonic() + turn_time
+  @show_board(edit tx, id)
+}
+
+fn Lobby.show_board(edit self, edit tx: Tx, id: Int) {
   under_way = copy @matches.at(id)
   game = under_way.game
   picture = report.picture(game, game.garden)  // Drawing it is most of a turn's work.
@@ -166,14 +170,7 @@ fn Lobby.begin_turn(edit self, edit tx: Tx, id: Int) {
   for seat in under_way.people() {
     name = game.services[seat].name
     @tell(edit tx, name, "{picture}\n{report.status(game, seat, is_mover_cut_off)}")
-    if game.is_over() {
-      @tell(edit tx, name, "To play again, type games or new 2.")
-      if @is_cut_off(name) { @keep_result(name, game) }
-      @unseat(name)
-    }
   }
-
-  if game.is_over() { @end_match(id) }
 }
 
 fn Lobby.announce(edit self, edit tx: Tx, id: Int, text: Str) {

@@ -42,15 +42,9 @@ pub fn Lobby.come_back(edit self, edit tx: Tx, key: Str) -> Session? {
 
   name = copy try @keys.get(key)
   :playing(id, seat) = @players.at(name).place else panic("a key outlived its seat")
-  if @is_cut_off(name) {
-    @cut_off_count -= 1
-  } else {
-    @dismiss(edit tx, name, "Your seat has moved to another connection. Goodbye.")
-  }
-
+  @dismiss(edit tx, name, "Your seat has moved to another connection. Goodbye.")
   session = @open_session(name)
-  @players.at_to_edit(name).session_id = session.id
-  @update_attendance(id)
+  @set_connection(id, name, session.id)
   @tell(edit tx, name, "Welcome back, {name}.\n{@board(id, seat)}")
   session
 }
