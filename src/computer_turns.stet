@@ -7,10 +7,10 @@ pub const computer_turn_came = tasks.Notify.new()
 // What a computer has to think about: game `id`, as it stood when the thinking began.
 pub data ComputerTurn { id: Int, game: Game, level: Level }
 
-// Puts a game at the back of the line, if it's waiting for a computer.
-pub fn Lobby.queue_computer_turn(edit self, edit tx: Tx, id: Int) {
+// Puts a game in line, if it's waiting for a computer.
+pub fn Lobby.queue_computer_turn(edit self, edit tx: Tx, id: Int, end: turn_line.End = :back) {
   if not @is_waiting_for_computer(id) { return }
-  @computer_turns.push(:back, id, @is_attended(id))
+  @computer_turns.push(end, id, @is_attended(id))
   tx.wake_all(computer_turn_came)
 }
 
@@ -49,8 +49,7 @@ pub fn Lobby.play_for_computer(edit self, edit tx: Tx, turn: ComputerTurn, move:
 
   if not @is_waiting_for_computer(turn.id) { return }
   if @matches.at(turn.id).game != turn.game {
-    @computer_turns.push(:front, turn.id, @is_attended(turn.id))
-    return tx.wake_all(computer_turn_came)
+    return @queue_computer_turn(edit tx, turn.id, :front)
   }
 
   @play(edit tx, turn.id, turn.game.turn, move) catch _ { panic("a computer's move was refused") }

@@ -1,6 +1,7 @@
 // The tests of the lobby as a whole. Those of its parts see these helpers too.
 import random
 import ./game { example_game }
+import ./turn_line { games_in }
 
 fn Lobby.admit(edit self, name: Name) -> Session {
   arrival = @arrive(name)
@@ -104,7 +105,7 @@ fn is_computer(name: Str) -> Bool { name.has('-') }
 
 // A game that waits for a computer is either in line or being thought about, and no other is.
 fn expect_each_computer_turn_once(state: Lobby, thoughts: [ComputerTurn]) {
-  ids = state.computer_turns.games.keys()
+  ids = games_in(state.computer_turns)
     + thoughts.map(turn => turn.id).filter(id => state.matches.has(id))
   waiting = state.matches.keys_where(
     (_, under_way) => is_computer(under_way.game.services[under_way.game.turn].name)
@@ -236,7 +237,7 @@ test "whatever players do, they have one place each, and leave nothing behind" (
 
   expect state.players.is_empty() and state.open_games.is_empty() and state.matches.is_empty()
   expect state.outboxes.is_empty() and state.keys.is_empty() and state.cut_off_count == elsewhere
-  expect state.computer_turns.games.is_empty()
+  expect games_in(state.computer_turns).is_empty()
 }
 
 test "a connection counts toward a full server until it ends, even if its seat has moved" {

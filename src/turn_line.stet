@@ -1,69 +1,62 @@
 // The games whose computers have yet to start thinking, by id. Those that are *attended*, by
-// someone who's connected, go first. A game keeps its place in the one line however often that
-// changes.
-import shared_state { KeyQueue, PriorityQueue, Table, Visitor }
+// someone who's connected, go first. A game keeps its rank in the line however often that changes.
+import shared_state { PriorityQueue, Table, Visitor }
 
-// Ranks rise from the front of the line to the back, and none is used twice.
-data Place { rank: Int, is_attended: Bool = false }
+// The least goes first, and the fields are compared in this order. Ranks rise from the front of the
+// line to the back, and none is used twice.
+data Entry is Ordered { is_unattended: Bool, rank: Int, id: Int }
 
 pub type TurnLine {
-  pub readonly games: KeyQueue<Int> = KeyQueue(),
-  places: Table<Int, Place> = Table(),
-  // The rank and id of each attended game. One that no longer is stays here, and is skipped.
-  attended: PriorityQueue<(Int, Int)> = PriorityQueue(),
+  entries: Table<Int, Entry> = Table(),  // by id
+  // A heap of the entries, since searching them for each turn is quadratic when thousands of
+  // players move at once. It can't remove one from the middle, so outdated ones stay in it, and are
+  // skipped.
+  heap: PriorityQueue<Entry> = PriorityQueue(),
   push_count: Int = 0,
 }
 
 pub fn TurnLine.new() -> TurnLine { TurnLine {} }
 
 pub fn TurnLine.visit(edit self, edit visitor: Visitor) {
-  @games.visit(edit visitor)
-  @places.visit(edit visitor)
-  @attended.visit(edit visitor)
+  @entries.visit(edit visitor)
+  @heap.visit(edit visitor)
 }
 
 pub type End = front | back
 
-// A game that's already in line keeps its place.
+// A game that's already in line keeps its rank.
 pub fn TurnLine.push(edit self, end: End, id: Int, is_attended: Bool) {
-  if @games.has(id) { return }
-  if end is :front { @games.push_front(id) } else { @games.push_back(id) }
+  if @entries.has(id) { return }
   @push_count += 1
-  @places.put(id, Place { rank: if end is :front { -@push_count } else { @push_count } })
-  @set_attended(id, is_attended)
+  rank = if end is :front { -@push_count } else { @push_count }
+  @put(Entry { is_unattended: not is_attended, rank, id })
 }
 
 // Does nothing for a game that isn't in line.
 pub fn TurnLine.set_attended(edit self, id: Int, is_attended: Bool) {
-  edit place = @places.get_to_edit(id) else return
-  if is_attended and not place.is_attended { @attended.push((place.rank, id)) }
-  place.is_attended = is_attended
-
-  // Otherwise a player could fill the memory by dropping and coming back over and over.
-  if @attended.size() > 2 * @places.size() { @rebuild_attended() }
+  entry = @entries.get(id) else return
+  updated = Entry { ..entry, is_unattended: not is_attended }
+  if updated != entry { @put(updated) }
 }
 
-fn TurnLine.rebuild_attended(edit self) {
-  @attended = PriorityQueue()
-  for id in @places.keys_where((_, place) => place.is_attended) {
-    @attended.push((@places.at(id).rank, id))
+fn TurnLine.put(edit self, entry: Entry) {
+  @entries.put(entry.id, entry)
+  @heap.push(entry)
+
+  // Otherwise a player could fill the memory by dropping and coming back over and over.
+  if @heap.size() > 2 * @entries.size() {
+    @heap = PriorityQueue()
+    for id in @entries.keys() { @heap.push(@entries.at(id)) }
   }
 }
 
 pub fn TurnLine.pop(edit self) -> Int? {
-  id = try (@pop_attended() else @games.first())
-  @remove(id)
-  id
-}
-
-fn TurnLine.pop_attended(edit self) -> Int? {
   loop {
-    (rank, id) = try @attended.pop()
-    if @places.get(id) == Place { rank, is_attended: true } { return id }
+    entry = try @heap.pop()
+    if @entries.get(entry.id) != entry { continue }
+    @remove(entry.id)
+    return entry.id
   }
 }
 
-pub fn TurnLine.remove(edit self, id: Int) {
-  @games.remove(id)
-  @places.remove(id)
-}
+pub fn TurnLine.remove(edit self, id: Int) { @entries.remove(id) }

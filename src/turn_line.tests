@@ -1,5 +1,8 @@
 shared port Line = shared_state.SharedState<TurnLine>
 
+// The games that are in line, in no particular order.
+pub fn games_in(line: TurnLine) -> List<Int> { line.entries.keys() }
+
 test "dropping and coming back over and over keeps a game's place, and takes no more room"
     with Line = shared_state.new(TurnLine(), TurnLine.visit) {
   for id in 1..=4 {
@@ -8,7 +11,7 @@ test "dropping and coming back over and over keeps a game's place, and takes no 
 
   for i in 0..100 {
     shared_state.change(Line, (line, _) => line.set_attended(3, i % 2 == 1))
-    expect shared_state.read(Line, line => line.attended.size()) <= 8
+    expect shared_state.read(Line, line => line.heap.size()) <= 8
   }
 
   expect List.filled_by(5, _ => shared_state.change(Line, (line, _) => line.pop()))
