@@ -1,4 +1,6 @@
 // Handles one connection. Only its own task writes to a socket, so a slow player delays nobody.
+part greeting
+
 import net
 import shared_state { Tx }
 import tasks
@@ -112,58 +114,6 @@ fn farewell_in_shutdown(request: Command, is_playing: Bool) -> Text {
   if request is :quit { return "Goodbye." }
   is_leaving = request is :leave or (request is :hand_over(_) and is_playing)
   if is_leaving { "You've left the game.\n{shutting_down}" } else { shutting_down }
-}
-
-// Asks for a name until the player gives one that's free, or a seat's key. Returns none if they
-// quit or are turned away.
-fn greet(edit connection: listener.Connection) -> Presence? {
-  connection.send("Welcome to Goats on Tethers. What's your name?\n")
-  loop {
-    connection.mark_idle()
-    line = connection.read_line(max_line_size).trim().lower_ascii().utf8_lossy()
-    if command.parse_back(line) is some(key) {
-      now = Clock.monotonic()
-      if shared_state.read(Shared, state => state.missed_result(key, now)) is some(ending) {
-        connection.send("{ending}\nWhat's your name?\n")
-        continue
-      }
-
-      if listener.is_draining() { fail listener.EndReason.draining }
-      session = shared_state.change(Shared, (state, tx) => state.come_back(edit tx, key)) else {
-        connection.send("No: no seat is held for that key. What's your name?\n")
-        continue
-      }
-
-      return Presence { session }
-    }
-
-    name = Name.of(line) else {
-      connection.send("No: a name is 1 to 12 letters or digits. What's your name?\n")
-      continue
-    }
-
-    if name == "quit" {
-      connection.send("Goodbye.\n")
-      return none
-    }
-
-    session = match shared_state.change(Shared, (state, _) => state.arrive(name)) {
-      :admitted(admitted) => admitted
-      :name_taken => {
-        connection.send("No: that name is taken. What's your name?\n")
-        continue
-      }
-      :server_full => {
-        connection.send("{server_full}\n")
-        return none
-      }
-    }
-
-    presence = Presence { session }  // This comes first, since sending may fail.
-    connection.send("Hello, {name}. Type games to find a game, new 2 to open one, rules or help.\n")
-    connection.send("{command.computer_hint}\n")
-    return presence
-  }
 }
 
 // The listener calls this whenever a connection ends, unless handle_connection returned normally.
