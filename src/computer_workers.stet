@@ -5,6 +5,7 @@ import tasks
 import server/listener
 import ./computer
 import ./lobby { ComputerTurn, Lobby, Shared }
+import ./shutdown
 
 pub fn play_turns() {
   tasks.workers(
@@ -26,6 +27,5 @@ fn play_turn(turn: ComputerTurn) {
 
   // With no deadline, only the end of the server can cut this short.
   move = cores.compute(() => computer.choose(turn.game, turn.level)) else return
-  if listener.is_draining() { return }
-  shared_state.change(Shared, (state, tx) => state.play_for_computer(edit tx, turn, move))
+  shutdown.change_unless_begun((state, tx) => state.play_for_computer(edit tx, turn, move))
 }

@@ -31,14 +31,14 @@ fn try_key(key: Str) -> Reception {
     return :ask_again("{ending}\n")
   }
 
-  if listener.is_draining() { fail listener.EndReason.draining }
+  if shutdown.has_begun() { fail listener.EndReason.draining }
   session = shared_state.change(Shared, (state, tx) => state.come_back(edit tx, key))
     else return :ask_again("No: no seat is held for that key. ")
   :returned(session)
 }
 
 fn try_name(line: Str) -> Reception {
-  if line == "quit" { return :hang_up("Goodbye.") }
+  if line == "quit" { return :hang_up(lobby.quit_answer) }
   name = Name.of(line) else return :ask_again("No: a name is 1 to 12 letters or digits. ")
   match shared_state.change(Shared, (state, _) => state.arrive(name)) {
     :admitted(session) => :arrived(session)

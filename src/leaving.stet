@@ -5,6 +5,9 @@
 // `finish_match`.
 part of lobby
 
+pub const leave_answer = "You've left the game."
+pub const quit_answer = "Goodbye."
+
 pub fn Lobby.leave(edit self, edit tx: Tx, name: Str) fails Refused {
   // A player gives up only their own seat.
   claim before Lobby.withdraw(_, _, id, seat) {
@@ -14,7 +17,7 @@ pub fn Lobby.leave(edit self, edit tx: Tx, name: Str) fails Refused {
   place = @players.at(name).place
   if place is :hall { fail Refused { reason: "you aren't in a game." } }
   @vacate(edit tx, name, place)
-  @tell(edit tx, name, "You've left the game.")
+  @tell(edit tx, name, leave_answer)
 }
 
 // The seat goes now, and the name once the connection has ended.
@@ -25,7 +28,7 @@ pub fn Lobby.quit(edit self, edit tx: Tx, name: Str) {
   }
 
   @vacate(edit tx, name, @players.at(name).place)
-  @dismiss(edit tx, name, "Goodbye.")
+  @dismiss(edit tx, name, quit_answer)
 }
 
 // Ends a session. In a game that has begun, the seat is held if there's room.
@@ -116,7 +119,7 @@ pub fn Lobby.hand_over(edit self, edit tx: Tx, name: Str, level: Level) fails Re
   under_way.levels[seat] = level
   was_their_turn = under_way.game.turn == seat
 
-  @tell(edit tx, name, "You've left the game.")
+  @tell(edit tx, name, leave_answer)
   has_people = @see_off(edit tx, id, name, "{name} has left, and {successor} takes over.")
 
   // If the turn is another computer's, the game is already in line or being thought about.

@@ -3,6 +3,7 @@ import shared_state
 import tasks
 import server/listener
 import ./lobby { Lobby, Shared }
+import ./shutdown
 
 pub fn keep_time() {
   while tasks.sleep(1s) is :woke {
@@ -20,6 +21,5 @@ fn time_out(id: Int, now: MonotonicTime) {
   claim before Lobby.play(_, _, _, _, _) { last listener.is_draining returned false }
   claim before Lobby.withdraw(_, _, _, _) { last listener.is_draining returned false }
 
-  if listener.is_draining() { return }
-  shared_state.change(Shared, (state, tx) => state.time_out(edit tx, id, now))
+  shutdown.change_unless_begun((state, tx) => state.time_out(edit tx, id, now))
 }

@@ -8,11 +8,11 @@ import server/listener
 import ./command { Command }
 import ./lobby { Lobby, Name, Session, Shared }
 import ./rulebook
+import ./shutdown
 
 const max_line_size = 256
 const max_silence = 1h  // A player may wait a long time for rivals.
 const server_full = "The server is full. Try again later."
-const shutting_down = "The server is shutting down. Goodbye."
 
 pub const options: listener.Options = listener.Options {
   files_per_connection: 0,
@@ -27,9 +27,7 @@ unique type Presence { session: Session } cleanup depart(session)
 fn depart(session: Session) {
   claim before Lobby.withdraw(_, _, _, _) { last listener.is_draining returned false }
 
-  // A shutdown ends the connections one by one, and that mustn't leave the last player the winner.
-  if listener.is_draining() { return }
-  shared_state.change(Shared, (state, tx) => state.depart(edit tx, session))
+  shutdown.change_unless_begun((state, tx) => state.depart(edit tx, session))
 }
 
 pub fn handle_connection(edit connection: listener.Connection) {
@@ -59,23 +57,22 @@ fn handle_line(session: Session, line: Str) {
   claim before Lobby.play(_, _, _, _, _) { last listener.is_draining returned false }
   claim before Lobby.withdraw(_, _, _, _) { last listener.is_draining returned false }
 
-  is_draining = listener.is_draining()
-  request = command.parse(line) catch e { return refuse(session, e.hint, is_draining) }
+  is_shutting_down = shutdown.has_begun()
   shared_state.change(Shared, (state, tx) => {
-    obey(edit state, edit tx, session, request, is_draining)
+    if is_shutting_down and shutdown.intercept(edit state, edit tx, session, line) { return }
+    request = command.parse(line) catch e { return refuse(edit state, edit tx, session, e.hint) }
+    obey(edit state, edit tx, session, request)
   }) catch e {
-    refuse(session, e.reason, is_draining)
+    // A refused command's change is dropped whole, so its answer needs another.
+    shared_state.change(Shared, (state, tx) => refuse(edit state, edit tx, session, e.reason))
   }
 }
 
-fn refuse(session: Session, reason: Str, is_draining: Bool) {
-  shared_state.change(Shared, (state, tx) => {
-    if is_draining and state.has_seat(session) { return }
-    if state.is_current(session) { state.tell(edit tx, session.name, "No: {reason}") }
-  })
+fn refuse(edit state: Lobby, edit tx: Tx, session: Session, reason: Str) {
+  if state.is_current(session) { state.tell(edit tx, session.name, "No: {reason}") }
 }
 
-fn obey(edit state: Lobby, edit tx: Tx, session: Session, request: Command, is_draining: Bool) {
+fn obey(edit state: Lobby, edit tx: Tx, session: Session, request: Command) {
   // A connection has a say only while it speaks for its player, and only for that player.
   claim if not (old state).is_current(session) { identical(state, old state) }
   claim before Lobby.act(_, _, player, _) { player == session.name }
@@ -90,10 +87,6 @@ fn obey(edit state: Lobby, edit tx: Tx, session: Session, request: Command, is_d
   if not state.is_current(session) { return }
 
   name = session.name
-  if is_draining and (state.has_seat(session) or request is :new_game(_, _) | :join(_)) {
-    return state.dismiss(edit tx, name, farewell_in_shutdown(request, state.is_playing(session)))
-  }
-
   match request {
     :help => state.tell(edit tx, name, command.help)
     :rules => state.tell(edit tx, name, rulebook.text)
@@ -108,20 +101,11 @@ fn obey(edit state: Lobby, edit tx: Tx, session: Session, request: Command, is_d
   }
 }
 
-// No game changes during a shutdown, so leaving one just ends the connection, as anything else
-// does.
-fn farewell_in_shutdown(request: Command, is_playing: Bool) -> Text {
-  if request is :quit { return "Goodbye." }
-  is_leaving = request is :leave or (request is :hand_over(_) and is_playing)
-  if is_leaving { "You've left the game.\n{shutting_down}" } else { shutting_down }
-}
-
 // The listener calls this whenever a connection ends, unless handle_connection returned normally.
 pub fn send_goodbye(socket: net.Conn, reason: listener.EndReason) {
-  farewell = match reason {
+  farewell = match shutdown.reason_to_give(reason) {
     :full => "{server_full}\n"
-    :draining => "{shutting_down}\n"
-    :idle | :too_long if listener.is_draining() => "{shutting_down}\n"
+    :draining => "{shutdown.goodbye}\n"
     :idle => "You've been silent for too long. Goodbye.\n"
     :too_long => "That line is too long. Goodbye.\n"
     :stopped(_) | :closed | :aborted => return
