@@ -16,8 +16,13 @@ import ./lobby { Shared }
 import ./referee
 import ./talk
 
-// Every move comes from a player, the referee or a computer, whose claims say what each may play.
-// A computer also tries moves as it chooses, but can only read the game that it's given.
+// A `never uses` claim says that every chain of calls from main to a function passes through one of
+// those listed, at any depth. Lobby.play and Lobby.withdraw each have two lists, for two layers of
+// the same chains. For example, a typed move passes through talk.handle_line and then Lobby.act.
+
+// In the lobby, every move comes from a player, the referee or a computer, whose claims say what
+// each may play. A computer also tries moves as it chooses, but can only read the game that it's
+// given.
 claim never uses game.Game.play except [lobby.Lobby.play, computer.choose]
 
 claim never uses lobby.Lobby.play except [
@@ -36,8 +41,8 @@ claim never uses lobby.Lobby.withdraw except [
   lobby.Lobby.time_out,
 ]
 
-// Only a move or a withdrawal can give a game a result. Each function that's listed here claims to
-// make neither once a shutdown has begun.
+// Further out, these are the functions that ask the lobby for a move or a withdrawal. Nothing else
+// can give a game a result, and each of them claims to make neither once a shutdown has begun.
 claim never uses lobby.Lobby.play except [
   talk.handle_line,
   referee.time_out,

@@ -59,6 +59,8 @@ pub fn Lobby.act(edit self, edit tx: Tx, name: Str, action: Action) fails Refuse
   game = @matches.at(id).game
   refusal = report.refusal(() => match action {
     :play(move) => {
+      // This comes first, since the move may end the game. If it's refused, this function fails
+      // and the whole draft is dropped, so the missed turns still count.
       @matches.at_to_edit(id).missed_turns[seat] = 0
       @play(edit tx, id, seat, move)
     }

@@ -53,6 +53,7 @@ pub fn Lobby.open_game(
     fail Refused { reason: "a game for {seat_count} has room for {room}." }
   }
 
+  @refuse_if_seated(name)
   @last_id += 1
   id = @last_id
   @open_games.put(id, OpenGame { seat_count })
@@ -62,6 +63,11 @@ pub fn Lobby.open_game(
 }
 
 pub fn Lobby.join(edit self, edit tx: Tx, name: Str, id: Int) fails Refused {
+  @refuse_if_seated(name)
+  if not @open_games.has(id) {
+    fail Refused { reason: "game {id} isn't waiting for players." }
+  }
+
   @seat_person(name, id)
   @start_or_wait(edit tx, name, id)
 }
@@ -76,14 +82,14 @@ pub fn Lobby.add_computer(edit self, edit tx: Tx, name: Str, level: Level) fails
   @start_or_wait(edit tx, name, id)
 }
 
-fn Lobby.seat_person(edit self, name: Str, id: Int) fails Refused {
+fn Lobby.refuse_if_seated(self, name: Str) fails Refused {
   if @players.at(name).place is not :hall {
     fail Refused { reason: "you're in a game already. Type leave first." }
   }
+}
 
-  edit open = @open_games.get_to_edit(id)
-    else fail Refused { reason: "game {id} isn't waiting for players." }
-  open.entrants.push(Entrant { name })
+fn Lobby.seat_person(edit self, name: Str, id: Int) {
+  @open_games.at_to_edit(id).entrants.push(Entrant { name })
   @players.at_to_edit(name).place = :waiting(id)
 }
 
