@@ -3,6 +3,24 @@ import random
 import server/scenarios { close, wait }
 import ./main { arrive, come_back, key_in, no_seat, receive, send, with_server }
 
+test "the first game in README.md runs as shown" with scenarios {
+  with_server(() => {
+    arrive("ann")
+    for id in 1..=5 {  // Each game has another garden.
+      opening = send("ann", "new 2 easy\n")
+      expect opening.starts_with("Game {id} begins. You're service 1, with Alfie and Bramble.\n")
+      expect opening.ends_with("\nRound 1 of 24. Your turn: stake, rope, fence or pass.\n")
+
+      news = send("ann", "rope alfie 1\n")
+      lines = news.lines()
+      expect lines[0] == "ann sets Alfie's rope to 1." and lines[3].starts_with("easy-1 ")
+      for at in [1, 2, 4, 5] { expect lines[at].count(" trims ") == 2 }
+      expect lines.last() == "Round 2 of 24. Your turn: stake, rope, fence or pass."
+      _ = send("ann", "leave\n")
+    }
+  })
+}
+
 test "a computer moves by itself, and the board is sent when the turn comes back" with scenarios {
   with_server(() => {
     arrive("ann")
