@@ -19,6 +19,9 @@ pub fn change_unless_begun(change: pure fn(edit Lobby, edit Tx) allowing clock.R
 // Deals with a player's line during a shutdown. Returns false if it should get its usual answer,
 // since the player has no seat and isn't asking for one.
 pub fn intercept(edit state: Lobby, edit tx: Tx, session: Session, line: Str) -> Bool {
+  // As at any other time, a connection has a say only while it speaks for its player.
+  claim if not (old state).is_current(session) { identical(state, old state) }
+
   if not state.is_current(session) { return false }
   has_seat = state.has_seat(session)
 
