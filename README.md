@@ -214,8 +214,9 @@ players who are cut off are right, and that no two connections have the same id.
 that the server sets up those records rightly.
 
 **Commands and messages**
-- Only tested: What you type is read rightly, so that `pass` asks for a pass, for example, and
-  `games` doesn't give up your seat. The messages have the right words, and are delivered.
+- Only tested: The server sets out to do what you typed, so that `pass` asks for a pass, for
+  example, and `games` doesn't give up your seat. The messages have the right words, and are
+  delivered.
 
 **Joining**
 - Only tested: Each person is seated rightly, even when several act at once, and computers are added
