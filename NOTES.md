@@ -21,7 +21,8 @@ None.
    nobody's coins, and not whose turn it is.
 10. Of the services that stay to the end, even if cut off or handed over, whoever has the most coins
     wins. A shutdown makes nobody a winner.
-11. Silence costs me my seat only at my third missed turn in a row, however long I waited for rivals.
+11. Silence costs me my seat only at my third missed turn in a row, however long I waited for
+    rivals.
 12. Only someone who has my key can take up my seat, and only one connection plays it at a time.
     Nobody can work out my key from anything else that they're shown. A finished game's key shows
     only that game's result, and gives no seat or name.
